@@ -1,0 +1,23 @@
+// What a player strikes, and when. Times are in ticks from the start of the first bar.
+import ./pitch { Pitch }
+
+// This divides evenly into triplets and into thirty-second notes.
+pub const ticks_per_beat = 24
+
+// What a player's two sticks are over. If they're the same, it's a single note.
+pub data Grip { low: Pitch, high: Pitch } where low <= high
+
+pub fn Grip.single(only: Pitch) -> Grip { Grip { low: only, high: only } }
+
+pub fn Grip.pitches(self) -> List<Pitch> {
+  if @low == @high { [@low] } else { [@low, @high] }
+}
+
+pub data Note { start: Int, end: Int, grip: Grip } where 0 <= start < end
+
+// Each note ends before any later one starts.
+pub spec fn in_order(notes: [Note]) -> Bool {
+  every later in 0..notes.size {
+    every earlier in 0..later { notes[earlier].end <= notes[later].start }
+  }
+}
