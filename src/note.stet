@@ -13,7 +13,8 @@ pub fn Grip.pitches(self) -> List<Pitch> {
   if @low == @high { [@low] } else { [@low, @high] }
 }
 
-pub data Note { start: Int, end: Int, grip: Grip } where 0 <= start < end
+// When a part is thinned, a note gives way to one of more weight.
+pub data Note { start: Int, end: Int, grip: Grip, weight: Int = 0 } where 0 <= start < end
 
 // Each note ends before any later one starts.
 pub spec fn in_order(notes: [Note]) -> Bool {

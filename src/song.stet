@@ -3,12 +3,20 @@ import arrays
 import ./band { Player, Role }
 import ./bars { BadLine, BarReader }
 import ./note { ticks_per_beat }
+import ./rhythm { Style }
 import ./tune { Tune }
 
 pub type Tempo = Int where 20 <= it <= 300  // beats a minute
 pub type Beats = Int where 1 <= it <= 16    // beats in a bar
 
-pub data Song { title: Text, tempo: Tempo, beats: Beats, players: [Player; 4], tune: Tune }
+pub data Song {
+  title: Text,
+  tempo: Tempo,
+  beats: Beats,
+  style: Style,
+  players: [Player; 4],
+  tune: Tune,
+}
 
 pub fn Song.player(self, role: Role) -> read Player { @players[Int(role)] }
 
@@ -39,7 +47,7 @@ fn Settings.add(edit self, number: Int, line: Str) {
 }
 
 fn is_setting(key: Str) -> Bool {
-  key is "title" | "tempo" | "beats"
+  key is "title" | "tempo" | "beats" | "strum"
     or Role.all.any(role => key == "{role.name} pan" or key == "{role.name} player")
 }
 
@@ -84,6 +92,8 @@ pub fn parse(text: Str) -> Song {
   title = settings.optional("title", "text", words => copy words) else "Untitled"
   tempo = settings.required("tempo", "20 to 300 beats a minute", parse_tempo)
   beats = settings.optional("beats", "1 to 16", parse_beats) else 4
+  style =
+    settings.optional("strum", "calypso, reggae, waltz or held", Style.from_name) else :calypso
   players = arrays.map(Role.all, role => settings.player(role))
 
   var reader = BarReader(beats)
@@ -92,5 +102,5 @@ pub fn parse(text: Str) -> Song {
   }
 
   if reader.tune.length == 0 { fail BadSong { line: none, message: "it has no bars" } }
-  Song { title, tempo, beats, players, tune: reader.tune }
+  Song { title, tempo, beats, style, players, tune: reader.tune }
 }

@@ -11,7 +11,7 @@ const sample = """
   cello player: intermediate
   bass pan: C2-F3
   bass player: beginner
-
+  strum: waltz
   | [C] C5 E5 G5 |
   | [G7] F5:3
   """
@@ -19,6 +19,7 @@ const sample = """
 test "reads every setting and the bars" {
   song = parse(sample)
   expect song.title == "Sea: a shanty" and song.tempo == 90 and song.beats == 3
+  expect song.style == :waltz
   expect song.players.map(player => Int(player.speed)) == [12, 5, 7, 4]
   expect song.player(:cello).pan == [48, 52, 55]
   expect song.tune.length == 144 and song.tune.melody.size == 4 and song.tune.spans.size == 2
@@ -35,6 +36,7 @@ test "a mistake is explained, with its line" {
     ("beats: 3", "tempo: 90", 4, "tempo is given twice"),
     ("beats: 3", "beats: 17", 4, "beats has to be 1 to 16"),
     ("beats: 3", "", 14, "the beats in bar 1 add up to 3, not 4"),
+    ("waltz", "polka", 13, "strum has to be calypso, reggae, waltz or held"),
     ("C3 E3 G3", "", 9, "cello pan has to be notes or rising runs, such as G3 A3 C4-E5"),
     ("| [C] C5", "C5", 14, "expected a setting such as \"tempo: 112\", or bars that start with |"),
   )

@@ -1,0 +1,38 @@
+import ./chord
+
+fn hits_of(pattern: Str, start: Int, end: Int, beats: Int = 4, ending: Int = 9999) -> List<Hit> {
+  c_major = chord.parse("C") else panic("C is a chord")
+  Groove { pattern, bar_ticks: beats * 24, ending }.hits(Span { start, end, chord: c_major })
+}
+
+fn times(hits: [Hit]) -> List<(Int, Int)> { hits.map(hit => (hit.start, hit.end)) }
+
+test "the calypso strum is off the beat, over three, three and two" {
+  expect times(hits_of(Style.calypso.second, 0, 48)) == [(12, 18), (18, 24), (36, 42), (42, 48)]
+  expect times(hits_of(Style.calypso.cello, 0, 48)) == [(0, 12), (18, 30), (36, 48)]
+}
+
+test "a pattern starts again with each bar" {
+  expect hits_of("x.......", 0, 144, beats: 3).map(hit => hit.start) == [0, 48, 72, 120]
+}
+
+test "a held chord is struck when it arrives, and in each bar" {
+  expect times(hits_of(Style.held.cello, 32, 200)) == [(32, 96), (96, 192), (192, 200)]
+}
+
+test "the bass starts each chord on its root" {
+  expect hits_of(Style.calypso.bass, 24, 96).map(hit => hit.degree)
+    == [:root, :root, :third, :fifth]
+}
+
+test "a chord that falls between strums is still played" {
+  expect times(hits_of(Style.calypso.second, 0, 12)) == [(0, 12)]
+}
+
+test "the last chord is held, even from between two steps" {
+  expect times(hits_of("x---", 0, 96, ending: 32)) == [(0, 24), (24, 32), (32, 96)]
+}
+
+test "a chord's first hit has the most weight, and then the bar's, and then each beat's" {
+  expect hits_of("xxxx", 18, 60, beats: 2).map(hit => hit.weight) == [4, 2, 0, 1, 0, 3, 0]
+}
