@@ -1,0 +1,33 @@
+import ./band
+import ./bars { BarReader }
+import ./rhythm { Style }
+
+// Writes the bass part for these bars, and names its notes.
+fn bass_line(bars: Str, notes: Str) -> Text {
+  var reader = BarReader(4)
+  reader.read_line(bars)
+  spans = reader.tune.spans
+  pan = band.parse_pan(notes) else panic("{notes} isn't a pan")
+  groove = Groove { pattern: Style.calypso.bass, bar_ticks: 96, ending: 9999 }
+  part(spans, spans.map(span => bass_shape(span.chord, pan)), groove, proof_only(pan))
+    .map(each => pitch.name(each.grip.low))
+    .join(" ")
+}
+
+test "the bass plays the root, and the nearest third and fifth" {
+  expect bass_line("[C] r:4 | [Gm] r:4", "C2-F3") == "C2 G2 C2 E2 G2 G2 D2 G2 Bb2 D2"
+}
+
+test "a slash chord puts its own note in the bass" {
+  expect bass_line("[C/E] r:2 [F/G] r:2", "C2-F3") == "E2 G2 G2 A2 C3"
+}
+
+test "another note of the chord stands in for one that the pan lacks" {
+  expect bass_line("[C] r:4", "C2 D2") == "C2 C2 C2 C2 C2"
+  expect bass_line("[C] r:4", "E2 G2") == "E2 G2 E2 E2 G2"
+  expect bass_line("[C/E] r:4", "G2 C3") == "C3 G2 C3 C3 G2"
+}
+
+test "the bass rests with no chord, or with none of its notes" {
+  expect bass_line("r:2 [F#] r:2 | [C] r [NC] r:3", "C2 D2") == "C2"
+}
