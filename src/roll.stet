@@ -1,0 +1,109 @@
+// Turns notes into strokes of the sticks. A pan's note dies quickly, so a long one is rolled.
+import ./band { Speed }
+import ./note { Grip, Note, in_order, ticks_per_beat }
+import ./pace { is_paced, min_gap }
+import ./song { Tempo }
+
+const long_note = 2 * ticks_per_beat
+
+// In strokes a second. Anything slower would be heard as separate notes, and not as one long one.
+const slowest_roll = 5
+const fastest_roll = 12
+
+// Returns the ticks between the strokes of a player's roll, or none if they're too slow to roll.
+pub fn roll_gap(tempo: Tempo, speed: Speed) -> Int? {
+  claim if result is some(gap) { gap >= min_gap(tempo, speed) and 0 < gap <= long_note / 2 }
+  claim (result is none) == (speed < 5)
+
+  if speed < slowest_roll { none } else { min_gap(tempo, min(speed, fastest_roll)) }
+}
+
+pub fn is_rolled(played: Note, gap: Int?) -> Bool {
+  gap is not none and played.end - played.start >= long_note
+}
+
+// `end` is when its note ends. A repeat is any stroke of a roll but the first.
+pub data Stroke { at: Int, end: Int, grip: Grip, is_repeat: Bool }
+
+// The stroke falls within the note, and strikes nothing else.
+pub spec fn is_part_of(stroke: Stroke, played: Note) -> Bool {
+  played.start <= stroke.at < played.end
+    and stroke.end == played.end
+    and (stroke.grip.low == played.grip.low or stroke.grip.low == played.grip.high)
+    and (stroke.grip.high == played.grip.low or stroke.grip.high == played.grip.high)
+}
+
+pub spec fn opens(stroke: Stroke, played: Note) -> Bool {
+  stroke.at == played.start and stroke.grip == played.grip
+}
+
+// Every note is struck when it starts, and nothing is struck that isn't written.
+pub spec fn performs(strokes: [Stroke], notes: [Note]) -> Bool {
+  every played in notes {
+    any stroke in strokes { opens(stroke, played) }
+  }
+    and every stroke in strokes {
+      any played in notes { is_part_of(stroke, played) }
+    }
+}
+
+pub spec fn are_spaced(strokes: [Stroke], gap: Int) -> Bool {
+  every at in 1..strokes.size { strokes[at].at - strokes[at - 1].at >= gap }
+}
+
+// A roll on two notes starts with both, and then takes them in turn, one for each stick. It stops a
+// whole gap before the note ends, to leave time for the next.
+fn strokes_of(played: Note, gap: Int?) -> List<Stroke> {
+  require if gap is some(ticks) { ticks > 0 }
+  claim result.size > 0 and opens(result[0], played)
+  claim every stroke in result { is_part_of(stroke, played) }
+  claim result.size == 1
+    or gap is some(ticks)
+      and are_spaced(result, ticks)
+      and result[result.size - 1].at + ticks <= played.end
+
+  var strokes: List<Stroke> = [
+    Stroke { at: played.start, end: played.end, grip: played.grip, is_repeat: false },
+  ]
+  if is_rolled(played, gap) and gap is some(ticks) {
+    var at = played.start + ticks
+    while at + ticks <= played.end {
+      invariant strokes.size > 0 and opens(strokes[0], played)
+      invariant are_spaced(strokes, ticks) and at == strokes[strokes.size - 1].at + ticks
+      invariant strokes.size == 1 or at <= played.end
+      invariant every stroke in strokes { is_part_of(stroke, played) }
+
+      struck = if strokes.size % 2 == 1 { played.grip.low } else { played.grip.high }
+      strokes.push(Stroke { at, end: played.end, grip: Grip.single(struck), is_repeat: true })
+      at += ticks
+    }
+  }
+
+  strokes
+}
+
+pub fn play(notes: [Note], tempo: Tempo, speed: Speed) -> List<Stroke> {
+  proved require in_order(notes)
+  claim performs(result, notes) and are_spaced(result, 1)
+
+  // Rolling never makes a part too fast.
+  claim if is_paced(notes, min_gap(tempo, speed)) { are_spaced(result, min_gap(tempo, speed)) }
+
+  gap = roll_gap(tempo, speed)
+  spec least = min_gap(tempo, speed)
+  var strokes = List<Stroke>()
+  for at, played in notes {
+    invariant performs(strokes, notes[..at]) and are_spaced(strokes, 1)
+    invariant if strokes.last() is some(last) and at < notes.size { last.at < notes[at].start }
+    invariant if is_paced(notes, least) {
+      are_spaced(strokes, least)
+        and if strokes.last() is some(last) and at < notes.size {
+          last.at + least <= notes[at].start
+        }
+    }
+
+    strokes += strokes_of(played, gap)
+  }
+
+  strokes
+}
