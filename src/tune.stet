@@ -20,7 +20,7 @@ pub type Tune {
   pub readonly length: Size = 0,
 }
   claim in_order(@melody), spans_in_order(@spans)
-  claim every each in @melody { each.end <= @length }
+  claim every each in @melody { each.end <= @length and each.grip.low == each.grip.high }
   claim every span in @spans { span.end <= @length }
 
 pub fn Tune.new() -> Tune { Tune {} }

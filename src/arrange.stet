@@ -1,0 +1,128 @@
+// Makes the band's four parts from a song.
+import ./backing { Shape, accompanies }
+import ./band { Role }
+import ./note { Note, in_order }
+import ./pace { is_paced, min_gap }
+import ./pitch { Pitch }
+import ./rhythm { Groove }
+import ./roll { Stroke, are_spaced, performs }
+import ./song { Song }
+import ./voicing
+
+// The notes are what's printed, and the strokes are what's recorded. `dropped` counts the notes
+// that were thinned out.
+pub data Part { notes: List<Note>, strokes: List<Stroke>, dropped: Int }
+
+pub data Arrangement { lead: Part, second: Part, cello: Part, bass: Part }
+
+pub fn Arrangement.part(self, role: Role) -> read Part {
+  match role {
+    :lead => @lead
+    :second => @second
+    :cello => @cello
+    :bass => @bass
+  }
+}
+
+// The melody's notes that the lead pan lacks, from low to high.
+pub data Unplayable { missing: List<Pitch> }
+
+// The strokes play the written notes, on notes that the pan has. A note or a stroke has at most two
+// pitches, and none comes on top of another, so two sticks are enough.
+spec fn is_playable(part: Part, pan: [Pitch]) -> Bool {
+  performs(part.strokes, part.notes)
+    and in_order(part.notes)
+    and are_spaced(part.strokes, 1)
+    and every each in part.notes { pan.has(each.grip.low) and pan.has(each.grip.high) }
+    and every stroke in part.strokes { pan.has(stroke.grip.low) and pan.has(stroke.grip.high) }
+}
+
+// Whichever chord is current when a stick lands, the note belongs to it.
+spec fn never_clashes(part: Part, song: Song) -> Bool {
+  every stroke in part.strokes {
+    every span in song.tune.spans {
+      if span.start <= stroke.at < span.end {
+        span.chord.has(stroke.grip.low) and span.chord.has(stroke.grip.high)
+      }
+    }
+  }
+}
+
+spec fn is_within_speed(part: Part, song: Song, role: Role) -> Bool {
+  are_spaced(part.strokes, min_gap(song.tempo, song.player(role).speed))
+}
+
+spec fn is_good_backing(part: Part, song: Song, role: Role) -> Bool {
+  is_playable(part, song.player(role).pan)
+    and accompanies(part.notes, song.tune.spans, song.player(role).pan)
+    and never_clashes(part, song)
+    and is_within_speed(part, song, role)
+}
+
+pub fn arrange(song: Song) -> Arrangement {
+  claim fails == any each in song.tune.melody { not song.player(:lead).pan.has(each.grip.low) }
+  claim if succeeds {
+    result.lead.notes == song.tune.melody and is_playable(result.lead, song.player(:lead).pan)
+  }
+
+  claim if succeeds and is_paced(song.tune.melody, min_gap(song.tempo, song.player(:lead).speed)) {
+    is_within_speed(result.lead, song, :lead)
+  }
+
+  claim if succeeds {
+    is_good_backing(result.second, song, :second)
+      and is_good_backing(result.cello, song, :cello)
+      and is_good_backing(result.bass, song, :bass)
+  }
+
+  lead = lead_part(song)
+  spans = song.tune.spans
+  voicings = voicing.choose(spans, song.player(:second).pan, song.player(:cello).pan)
+  second_shapes = voicings.map(each => each.second.map(Shape.strummed))
+  cello_shapes = voicings.map(each => each.cello.map(Shape.strummed))
+  bass_shapes = spans.map(span => backing.bass_shape(span.chord, song.player(:bass).pan))
+  Arrangement {
+    lead,
+    second: backing_part(song, :second, song.style.second, second_shapes),
+    cello: backing_part(song, :cello, song.style.cello, cello_shapes),
+    bass: backing_part(song, :bass, song.style.bass, bass_shapes),
+  }
+}
+
+fn lead_part(song: Song) -> Part {
+  player = song.player(:lead)
+  melody = song.tune.melody
+  if not melody.all(each => player.pan.has(each.grip.low)) {
+    var missing =
+      melody.map(each => each.grip.low).filter(each => not player.pan.has(each)).sorted()
+    missing.dedup()
+    fail Unplayable { missing }
+  }
+
+  Part { notes: melody, strokes: roll.play(melody, song.tempo, player.speed), dropped: 0 }
+}
+
+fn backing_part(song: Song, role: Role, pattern: Str, shapes: [Shape?]) -> Part {
+  require shapes.size == song.tune.spans.size
+  proved require every at, span in song.tune.spans {
+    backing.shape_suits(shapes[at], song.player(role).pan, span.chord)
+  }
+
+  claim is_good_backing(result, song, role)
+
+  player = song.player(role)
+  groove = Groove { pattern, bar_ticks: song.bar_ticks(), ending: ending(song) }
+  full = backing.part(song.tune.spans, shapes, groove, proof_only(player.pan))
+  notes = pace.thin(full, min_gap(song.tempo, player.speed))
+  Part {
+    notes,
+    strokes: roll.play(notes, song.tempo, player.speed),
+    dropped: full.size - notes.size,
+  }
+}
+
+// The band holds its notes once the last bar, the last chord and the melody's last note have begun.
+fn ending(song: Song) -> Int {
+  last_bar = song.tune.length - song.bar_ticks()
+  max(last_bar, max(song.tune.spans.last()?.start else 0, song.tune.melody.last()?.start else 0))
+}

@@ -1,0 +1,109 @@
+import ./pitch
+import ./rhythm { Style }
+import ./samples { sample }
+import ./song { Tempo }
+
+const two_bars = "| [C] E5 G5 C5:2 | [G7] D5 B4 [C] C5:2 |"
+
+fn starts(part: Part) -> List<Int> { part.notes.map(each => each.start) }
+
+test "the band strums, and then rolls the last chord with the lead" {
+  parts = arrange(sample(two_bars))
+  expect starts(parts.second) == [12, 18, 36, 42, 60, 66, 84, 90, 108, 114, 132, 138, 144]
+  expect starts(parts.cello) == [0, 18, 36, 48, 66, 84, 96, 114, 132, 144]
+  expect starts(parts.bass) == [0, 24, 48, 66, 84, 96, 120, 144]
+  expect parts.part(each(Role.all)).strokes.count(stroke => stroke.at >= 144) == 12
+}
+
+test "a beginner's part is thinned, and nobody else's" {
+  parts = arrange(sample(two_bars, ["second player: beginner"]))
+  expect starts(parts.second) == [12, 36, 60, 84, 108, 132, 144] and parts.second.dropped == 6
+  expect parts.cello == arrange(sample(two_bars)).cello
+}
+
+test "the melody is kept even when it's too fast for the lead" {
+  song = sample("| [C] C5:1/4 D5:1/4 E5:1/4 F5:1/4 G5:3 |", ["lead player: 1"])
+  expect arrange(song).lead.strokes.map(stroke => stroke.at) == [0, 6, 12, 18, 24]
+}
+
+test "a melody that the lead pan can't play is refused" {
+  expect arrange(sample("| F#5 C5 B3 F#5 |", ["lead pan: C5 F5"])) fails Unplayable {
+    missing: [59, 78],
+  }
+}
+
+test "nobody accompanies a tune with no chords" {
+  parts = arrange(sample("| C5:4 |"))
+  expect parts.second.notes.is_empty()
+    and parts.cello.notes.is_empty()
+    and parts.bass.notes.is_empty()
+}
+
+// Each chord's notes are spelled out here, apart from the program's own reading of its name.
+table Harmony   | label: Str | letters: Str {
+  c             | "C"        | "C E G"
+  g7            | "G7"       | "G B D F"
+  f_sharp_minor | "F#m"      | "F# A C#"
+  b_flat_over_c | "Bb/C"     | "Bb D F C"
+  d9            | "D9"       | "D F# A C E"
+  silence       | "NC"       | ""
+}
+
+data Bar { first: Harmony, second: Harmony, change: u8 }
+data Musician { missing: u16, speed: band.Speed }
+
+// Leaves out of two octaves every note whose bit is set, apart from the top one.
+fn pan_with_gaps(lowest: Pitch, missing: u16) -> Text {
+  var names: List<Text> = [pitch.name(lowest + 24)]
+  for step in 0..24 {
+    if ((Int(missing) >> (step % 16)) & 1) == 0 { names.push(pitch.name(lowest + step)) }
+  }
+
+  names.join(" ")
+}
+
+test "any band can play its parts, and they fit the chords" (
+  bars: [Bar; 3],
+  musicians: [Musician; 3],
+  tempo: Tempo,
+  style: Style,
+) {
+  var text = "", harmony_at = List<Harmony>()
+  for bar in bars {
+    ticks = 1 + Int(bar.change) % 95
+    text.add("| [{bar.first.label}] C5:{ticks}/24 [{bar.second.label}] D5:{96 - ticks}/24 ")
+    harmony_at += List.filled(ticks, bar.first) + List.filled(96 - ticks, bar.second)
+  }
+
+  roles: [Role; 3] = [:second, :cello, :bass]
+  var settings: List<Text> = ["tempo: {tempo}", "strum: {style.name}"]
+  for at, musician in musicians {
+    settings.push("{roles[at].name} pan: {pan_with_gaps(55 - 10 * at, musician.missing)}")
+    settings.push("{roles[at].name} player: {musician.speed}")
+  }
+
+  song = sample(text, settings)
+  parts = arrange(song)
+  for at, role in roles {
+    strokes = parts.part(role).strokes
+    for index, stroke in strokes {
+      for struck in stroke.grip.pitches() {
+        name = pitch.name(struck)
+        expect song.player(role).pan.has(struck)
+        expect harmony_at[stroke.at].letters.words().has(name[..name.size - 1])
+      }
+
+      if index > 0 {
+        seconds = F64(stroke.at - strokes[index - 1].at) / 24.0 * 60.0 / F64(tempo)
+        expect seconds * F64(musicians[at].speed) > 0.999999
+      }
+    }
+  }
+}
+
+test "good players on full pans play in every chord" (style: Style, first: Harmony) {
+  song =
+    sample("| [{first.label}] C5:1/2 [Eb] D5 [Am] E5:5/2 | [E7] E5:4 |", ["strum: {style.name}"])
+  notes = arrange(song).part(each(Role.second, Role.cello, Role.bass)).notes
+  expect song.tune.spans.all(span => notes.any(played => span.start <= played.start < span.end))
+}
