@@ -22,6 +22,8 @@ pub fn Song.player(self, role: Role) -> read Player { @players[Int(role)] }
 
 pub fn Song.bar_ticks(self) -> Int { @beats * ticks_per_beat }
 
+pub fn Song.bar_count(self) -> Int { @tune.length / @bar_ticks() }
+
 // The line is none if the fault is something that the whole file lacks.
 pub data BadSong { line: Int?, message: Text }
 
