@@ -9,9 +9,12 @@ import ./roll { Stroke, are_spaced, performs }
 import ./song { Song }
 import ./voicing
 
-// The notes are what's printed, and the strokes are what's recorded. `dropped` counts the notes
-// that were thinned out.
-pub data Part { notes: List<Note>, strokes: List<Stroke>, dropped: Int }
+pub data Part {
+  notes: List<Note>,         // what's printed
+  strokes: List<Stroke>,     // what's recorded
+  dropped: Int = 0,          // how many notes were thinned out
+  sat_out: List<Text> = [],  // the chords for which the pan has nothing to play
+}
 
 pub data Arrangement { lead: Part, second: Part, cello: Part, bass: Part }
 
@@ -99,7 +102,7 @@ fn lead_part(song: Song) -> Part {
     fail Unplayable { missing }
   }
 
-  Part { notes: melody, strokes: roll.play(melody, song.tempo, player.speed), dropped: 0 }
+  Part { notes: melody, strokes: roll.play(melody, song.tempo, player.speed) }
 }
 
 fn backing_part(song: Song, role: Role, pattern: Str, shapes: [Shape?]) -> Part {
@@ -114,10 +117,16 @@ fn backing_part(song: Song, role: Role, pattern: Str, shapes: [Shape?]) -> Part 
   groove = Groove { pattern, bar_ticks: song.bar_ticks(), ending: ending(song) }
   full = backing.part(song.tune.spans, shapes, groove, proof_only(player.pan))
   notes = pace.thin(full, min_gap(song.tempo, player.speed))
+  var sat_out = List<Text>()
+  for at, span in song.tune.spans {
+    if shapes[at] is none { sat_out.push_unique(span.chord.name) }
+  }
+
   Part {
     notes,
     strokes: roll.play(notes, song.tempo, player.speed),
     dropped: full.size - notes.size,
+    sat_out,
   }
 }
 

@@ -4,6 +4,7 @@
 import cli
 import io
 import system
+import ./advice
 import ./arrange { Unplayable }
 import ./pitch
 import ./sheet
@@ -42,6 +43,7 @@ fn run(options: Options) {
     }
   }
 
+  for remark in advice.remarks(given, parts) { io.print_error("steelband: {remark}") }
   io.with_stdout(add => add(sheet.write(given, parts))) catch e {
     fail Stop { code: output_lost, message: "the printed parts are incomplete: {e.text()}" }
   }

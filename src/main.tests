@@ -35,6 +35,14 @@ test "prints each part" with scenarios {
   })
 }
 
+test "advice goes to standard error, and isn't a failure" with scenarios {
+  with_song(song_text("| [D] D5:4 |", ["cello pan: C3"]), () => {
+    result = run_command("song")
+    expect result.exit_code == 0
+    expect result.stderr == "steelband: cello: rests during D, as the pan lacks the notes\n"
+  })
+}
+
 test "a song with a mistake is refused" with scenarios {
   (text, message) = each(
     (song_text("| C5:3 |"), "song:10: the beats in bar 1 add up to 3, not 4"),

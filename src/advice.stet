@@ -1,0 +1,48 @@
+// Tells the band leader where the song asks more than a player or a pan can give.
+import ./arrange { Arrangement }
+import ./band { Role }
+import ./note { ticks_per_beat }
+import ./pace
+import ./song { Song, Tempo }
+
+pub fn remarks(song: Song, parts: Arrangement) -> List<Text> {
+  var found = List<Text>()
+  if hurried_melody(song) is some(remark) { found.push(remark) }
+  for role in Role.all {
+    part = parts.part(role)
+    if part.dropped > 0 {
+      found.push(
+        "{role.name}: thinned by {part.dropped.with_noun("stroke", "strokes")} to suit the player"
+      )
+    }
+
+    if not part.sat_out.is_empty() {
+      found.push("{role.name}: rests during {part.sat_out.join(", ")}, as the pan lacks the notes")
+    }
+  }
+
+  found
+}
+
+fn hurried_melody(song: Song) -> Text? {
+  melody = song.tune.melody
+  speed = song.player(:lead).speed
+  var bars = List<Text>(), closest = pace.min_gap(song.tempo, speed)
+  for at in 1..melody.size {
+    gap = melody[at].start - melody[at - 1].start
+    if gap < pace.min_gap(song.tempo, speed) {
+      bars.push("{melody[at].start / song.bar_ticks() + 1}")
+      closest = min(closest, gap)
+    }
+  }
+
+  if bars.is_empty() { return none }
+  bars.dedup()
+  place = if bars.size == 1 { "bar" } else { "bars" }
+  remedy = match Tempo.of(closest * 60 * speed / ticks_per_beat) {
+    some(tempo) => "it fits at tempo {tempo}"
+    none => "it needs a faster player"
+  }
+
+  "lead: the melody is kept, but is too fast for the player in {place} {bars.join(", ")}; {remedy}"
+}

@@ -1,0 +1,28 @@
+import ./samples { sample }
+
+fn advise(bars: Str, settings: [Text]) -> List<Text> {
+  song = sample(bars, settings)
+  remarks(song, arrange.arrange(song))
+}
+
+const with_runs = "| C5:1/4 D5:1/4 E5:7/2 | C5:4 | C5:1/3 D5:1/3 E5:10/3 |"
+
+test "a melody that's too fast is reported, with the fastest tempo that fits" {
+  expect advise(with_runs, ["lead player: 4"]) == [
+    "lead: the melody is kept, but is too fast for the player in bars 1, 3; it fits at tempo 60",
+  ]
+  expect advise(with_runs, ["lead player: 4", "tempo: 61"])
+    == ["lead: the melody is kept, but is too fast for the player in bar 1; it fits at tempo 60"]
+  expect advise(with_runs, ["lead player: 4", "tempo: 60"]).is_empty()
+  expect advise(with_runs, ["lead player: 1"])[0].ends_with("it needs a faster player")
+}
+
+test "thinning is reported" {
+  expect advise("| [C] C5:4 | C5:4 |", ["second player: beginner"])
+    == ["second: thinned by 4 strokes to suit the player"]
+}
+
+test "each chord that a pan sits out is named once" {
+  expect advise("| [F#] C5 [C] C5 [B] C5 [F#] C5 |", ["bass pan: C2 G2"])
+    == ["bass: rests during F#, B, as the pan lacks the notes"]
+}
