@@ -1,0 +1,64 @@
+// One part's sound. Any stretch of it can be made by itself, so a long song needs little memory.
+import ./note { ticks_per_beat }
+import ./pitch { Pitch }
+import ./roll { Stroke }
+import ./song { Tempo }
+import ./tone
+import ./wav { sample_rate }
+
+pub fn sample_at(tick: Int, tempo: Tempo) -> Int {
+  tick * 60 * sample_rate / (tempo * ticks_per_beat)
+}
+
+// A note rings on a little past its written end, but not so long that it blurs the next chord.
+pub const release = sample_rate / 4
+
+// A stick stops a note that's still ringing. Otherwise a roll's strokes could cancel each other.
+const restrike = sample_rate / 200
+
+// One pitch of one stroke. It sounds from `start`, and fades from `fade` to nothing at `stop`.
+data Ring { pitch: Pitch, start: Int, fade: Int, stop: Int, gain: F64 }
+
+// The rings are in order of their starts, and none lasts longer than `longest`.
+pub type Track { rings: List<Ring>, tones: Map<Pitch, List<F64>>, longest: Int }
+
+fn force(stroke: Stroke) -> F64 {
+  if stroke.is_repeat { 0.65 } else if stroke.at % ticks_per_beat == 0 { 1.0 } else { 0.85 }
+}
+
+pub fn Track.new(strokes: [Stroke], tempo: Tempo) -> Track {
+  var track = Track { rings: [], tones: Map(), longest: 0 }, next_start = Map<Pitch, Int>()
+  for stroke in reverse strokes {
+    start = sample_at(stroke.at, tempo)
+    for pitch in stroke.grip.pitches() {
+      length = track.tones.get_or_insert_by(pitch, () => tone.pan(pitch)).size
+      var fade = sample_at(stroke.end, tempo), stop = fade + release
+      if next_start.get(pitch) is some(again) and again + restrike < stop {
+        fade = min(fade, again)
+        stop = again + restrike
+      }
+
+      stop = min(stop, start + length)
+      track.rings.push(Ring { pitch, start, fade, stop, gain: force(stroke) })
+      track.longest = max(track.longest, stop - start)
+      next_start[pitch] = start
+    }
+  }
+
+  track.rings.reverse()
+  track
+}
+
+// Adds the track's sound to a block of samples, which begins at sample `from` of the song.
+pub fn Track.add_to(self, edit block: [F64], from: Int, level: F64) {
+  to = from + block.size
+  first = @rings.partition_point(ring => ring.start + @longest <= from)
+  after = @rings.partition_point(ring => ring.start < to)
+  for ring in @rings[first..after] {
+    samples = @tones.get(ring.pitch) else panic("each ring's tone was made with it")
+    for at in max(from, ring.start)..min(to, ring.stop) {
+      left = if at <= ring.fade { 1.0 } else { F64(ring.stop - at) / F64(ring.stop - ring.fade) }
+      block[at - from] += samples[at - ring.start] * ring.gain * level * left * left
+    }
+  }
+}
