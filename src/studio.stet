@@ -1,0 +1,82 @@
+// Mixes the parts into recordings: one of the band, and one that features each player.
+import arrays
+import ./arrange { Arrangement }
+import ./band { Role }
+import ./note { ticks_per_beat }
+import ./song { Song }
+import ./tone
+import ./track { Track, sample_at }
+import ./wav { SampleCount }
+
+pub type Mix = band | featuring(Role)
+
+pub fn all_mixes() -> List<Mix> { [Mix.band] + Role.all.map(role => Mix.featuring(role)) }
+
+pub fn Mix.file_name(self) -> Text {
+  if self is :featuring(role) { "{role.name}.wav" } else { "band.wav" }
+}
+
+// The inner parts play two notes at a time, and belong behind the tune.
+table band_level(role: Role) -> F64 {
+  :lead   => 1.0
+  :second => 0.35
+  :cello  => 0.3
+  :bass   => 0.6
+}
+
+// The others stay loud enough to play along with.
+fn Mix.level(self, role: Role) -> F64 {
+  :featuring(featured) = self else return band_level(role)
+  if role == featured { 1.0 } else { 0.25 * band_level(role) }
+}
+
+// The loudest sample of a recording, as a share of the loudest that a WAV file can hold.
+const full_volume = 0.9
+const click_volume = 0.25
+const block_size = 16_384
+
+// The song is longer than a WAV file can be.
+pub data TooLong {}
+
+pub type Studio { tracks: [Track; 4], count_in: List<F64>, length: SampleCount }
+
+pub fn Studio.new(song: Song, parts: Arrangement) -> Studio {
+  count_in = count_in_for(song)
+  music = sample_at(song.tune.length, song.tempo) + track.release
+  length = SampleCount.of(count_in.size + music) else fail TooLong {}
+  tracks = arrays.map(Role.all, role => Track(parts.part(role).strokes, song.tempo))
+  Studio { tracks, count_in, length }
+}
+
+// A bar of clicks, so that a player can come in on time.
+fn count_in_for(song: Song) -> List<F64> {
+  var samples = List<F64>()
+  for beat in 1..=song.beats {
+    samples += tone.click(beat == 1)
+    samples.grow_to(sample_at(beat * ticks_per_beat, song.tempo), 0.0)
+  }
+
+  samples
+}
+
+fn Studio.each_block<E>(self, mix: Mix, use: fn([F64]) fails E) {
+  music = @length - @count_in.size
+  for from in 0..music by block_size {
+    var block = List.filled(min(block_size, music - from), 0.0)
+    for role in Role.all { @tracks[Int(role)].add_to(edit block, from, mix.level(role)) }
+    use(block)
+  }
+}
+
+// Passes a WAV file to `add`, a piece at a time. It mixes twice, first to find how loud it may be.
+pub fn Studio.record<E>(self, mix: Mix, add: fn([u8]) fails E) {
+  var peak = 0.0
+  @each_block(mix, block => {
+    for sample in block { peak = max(peak, sample.abs()) }
+  })
+
+  gain = if peak > 0.0 { full_volume / peak } else { 1.0 }
+  add(wav.header(@length))
+  add(wav.encode(@count_in, click_volume))
+  @each_block(mix, block => add(wav.encode(block, gain)))
+}
