@@ -1,6 +1,6 @@
-// steelband SONG
+// steelband SONG FOLDER
 //
-// Arranges a song for four steel pans, and prints the parts.
+// Arranges a song for four steel pans, saves its recordings in the folder, and prints the parts.
 import cli
 import io
 import system
@@ -9,13 +9,15 @@ import ./arrange { Unplayable }
 import ./pitch
 import ./sheet
 import ./song { BadSong }
+import ./studio { Studio, TooLong }
 
-// Arranges a melody and its chords for a steel band, and prints the parts.
+// Arranges a melody and its chords for a steel band, records it, and prints the parts.
 data Options {
-  song: cli.File,  // the tune, its chords and the band
+  song: cli.File,    // the tune, its chords and the band
+  folder: cli.File,  // where to save the recordings
 }
 
-Options is cli.Cli { song as "SONG" }
+Options is cli.Cli { song as "SONG", folder as "FOLDER" }
 
 // Why a run stopped: its exit code, and a message for the user.
 data Stop { code: u8, message: Text }
@@ -43,9 +45,36 @@ fn run(options: Options) {
     }
   }
 
+  recorder = Studio(given, parts) catch TooLong {} {
+    fail Stop {
+      code: song_refused,
+      message: "{file}: it's too long for a WAV file, which holds 13.5 hours",
+    }
+  }
+
+  // This comes before the printing, since a closed pipe ends the program.
+  save_recordings(recorder, options) catch io.Error(e) {
+    fail Stop { code: output_lost, message: "the recordings are incomplete: {e.text()}" }
+  }
+
   for remark in advice.remarks(given, parts) { io.print_error("steelband: {remark}") }
   io.with_stdout(add => add(sheet.write(given, parts))) catch e {
     fail Stop { code: output_lost, message: "the printed parts are incomplete: {e.text()}" }
+  }
+}
+
+fn save_recordings(recorder: Studio, options: Options) {
+  folder = options.folder.path()
+  io.make_folders(folder)
+  _lock = io.lock("{folder}/")  // Two runs at once mustn't leave some files from each.
+  for mix in studio.all_mixes() {
+    if io.is_same_file(options.song.path(), "{folder}/{mix.file_name()}") {
+      fail Stop { code: cannot_start, message: "{mix.file_name()} would overwrite the song" }
+    }
+  }
+
+  for mix in studio.all_mixes() {
+    io.save_with("{folder}/{mix.file_name()}", add => recorder.record(mix, add))
   }
 }
 

@@ -1,5 +1,7 @@
 // These tests run the real main on a simulated machine.
-import server/scenarios { CommandResult, run_command }
+import server/scenarios {
+  CommandResult, check_concurrent, read_file, read_file_bytes, run_command, write_file,
+}
 import ./samples { song_text }
 
 fn with_song(text: Str, scene: fn()) {
@@ -8,7 +10,7 @@ fn with_song(text: Str, scene: fn()) {
 
 const short_song = song_text("| [C] E5:1/2 G5:3/2 | [G7] D5:2 |", ["title: Short", "beats: 2"])
 
-test "prints each part" with scenarios {
+test "prints each part, and saves five different recordings" with scenarios {
   sheet = """
     Short
     120 beats a minute, 2 in a bar, calypso strum
@@ -31,13 +33,20 @@ test "prints each part" with scenarios {
 
     """
   with_song(short_song, () => {
-    expect run_command("song") == CommandResult { stdout: sheet }
+    expect run_command("song out") == CommandResult { stdout: sheet }
+    files = ["band", "lead", "second", "cello", "bass"].filter_map(
+      name => read_file_bytes("out/{name}.wav")
+    )
+    expect Set.of(files).size == 5
+    expect files.all(
+      file => file.starts_with("RIFF") and file.size == 44 + 2 * (3 * 44_100 + 11_025)
+    )
   })
 }
 
 test "advice goes to standard error, and isn't a failure" with scenarios {
   with_song(song_text("| [D] D5:4 |", ["cello pan: C3"]), () => {
-    result = run_command("song")
+    result = run_command("song out")
     expect result.exit_code == 0
     expect result.stderr == "steelband: cello: rests during D, as the pan lacks the notes\n"
   })
@@ -48,16 +57,48 @@ test "a song with a mistake is refused" with scenarios {
     (song_text("| C5:3 |"), "song:10: the beats in bar 1 add up to 3, not 4"),
     (song_text(""), "song: it has no bars"),
     (song_text("| B3 C5 F6 B3 |"), "song: the melody needs B3, F6, which the lead pan lacks"),
+    (
+      song_text("| r:16 ".repeat(1014), ["tempo: 20", "beats: 16"]),
+      "song: it's too long for a WAV file, which holds 13.5 hours",
+    ),
   )
   with_song(text, () => {
-    expect run_command("song") == CommandResult { exit_code: 1, stderr: "steelband: {message}\n" }
+    expect run_command("song out")
+      == CommandResult { exit_code: 1, stderr: "steelband: {message}\n" }
+    expect read_file_bytes("out/band.wav") is none
   })
 }
 
 test "a missing song, and help" with scenarios {
   with_song("", () => {
-    expect run_command("x")
+    expect run_command("x out")
       == CommandResult { exit_code: 2, stderr: "steelband: \"x\": no such file or folder\n" }
     expect run_command("--help").stdout.contains("usage")
+  })
+}
+
+test "a recording never replaces the song" with scenarios {
+  with_song("", () => {
+    write_file("out/bass.wav", short_song)
+    expect run_command("out/bass.wav out")
+      == CommandResult { exit_code: 2, stderr: "steelband: bass.wav would overwrite the song\n" }
+    expect read_file("out/bass.wav") == short_song and read_file_bytes("out/band.wav") is none
+  })
+}
+
+test "a folder that can't be made is reported" with scenarios {
+  with_song(short_song, () => {
+    write_file("taken", "")
+    result = run_command("song taken")
+    expect result.exit_code == 3 and result.stdout == ""
+    expect result.stderr.starts_with("steelband: the recordings are incomplete: ")
+  })
+}
+
+test "two runs into one folder act as if one ran after the other" with scenarios {
+  brief: List<Text> = ["tempo: 300", "beats: 1"]
+  with_song(song_text("| E6 |", brief), () => {
+    write_file("other", song_text("| D6 |", brief))
+    check_concurrent("song out", "other out")
   })
 }

@@ -19,10 +19,12 @@ expect_text() {
 }
 
 song=$(dirname "$0")/../songs/saints.song
-expect_exit 0 "$PROGRAM" "$song"
+expect_exit 0 "$PROGRAM" "$song" saints
 expect_text out 'When the Saints Go Marching In'
+expect_text err 'bass: thinned'
+for name in band lead second cello bass; do test -s "saints/$name.wav"; done
 
-expect_exit 2 "$PROGRAM" missing
+expect_exit 2 "$PROGRAM" missing saints
 expect_text err 'no such file or folder'
 
 expect_exit 0 "$PROGRAM" --help
