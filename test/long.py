@@ -1,0 +1,23 @@
+#!/usr/bin/env python3
+# Records a ten-minute song with a new chord on every beat, for pans that have every note there is.
+import os, random, subprocess, wave
+
+BARS = 300
+random.seed(1)
+roots = "C Db D Eb E F F# G Ab A Bb B".split()
+lines = ["tempo: 120"]
+for role in ("lead", "second", "cello", "bass"):
+    lines += [f"{role} pan: C0-B8", f"{role} player: 30"]
+for _ in range(BARS):
+    chords = (random.choice(roots) + random.choice(["", "m", "7", "m7b5", "13"]) for _ in range(4))
+    lines.append("| " + " ".join(f"[{chord}] {random.choice(roots)}5" for chord in chords))
+with open("long.song", "w") as file:
+    file.write("\n".join(lines))
+
+run = subprocess.run([os.environ["PROGRAM"], "long.song", "out"], check=True, capture_output=True, text=True)
+assert run.stderr == "" and len(run.stdout.splitlines()) == 2 + 4 * (BARS + 2)
+for name in ("band", "lead", "second", "cello", "bass"):
+    path = f"out/{name}.wav"
+    with wave.open(path) as file:
+        assert file.getnframes() == (BARS + 1) * 2 * 44100 + 11025
+        assert os.path.getsize(path) == 44 + 2 * file.getnframes()
