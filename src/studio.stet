@@ -38,31 +38,41 @@ const block_size = 16_384
 // The song is longer than a WAV file can be.
 pub data TooLong {}
 
-pub type Studio { tracks: [Track; 4], count_in: List<F64>, length: SampleCount }
+// A recording is the count-in, and then the tracks from sample `from` up to `to`.
+pub type Studio { tracks: [Track; 4], count_in: List<F64>, from: Int, to: Int, length: SampleCount }
 
 pub fn Studio.new(song: Song, parts: Arrangement) -> Studio {
-  count_in = count_in_for(song)
-  music = sample_at(song.tune.length, song.tempo) + track.release
-  length = SampleCount.of(count_in.size + music) else fail TooLong {}
+  var entry = song.bar_ticks()
+  for role in Role.all {
+    if parts.part(role).strokes.first() is some(first) { entry = min(entry, first.at) }
+  }
+
+  count_in = count_in_for(song, entry)
+  from = sample_at(entry, song.tempo)
+  to = sample_at(song.tune.length, song.tempo) + track.release
+  length = SampleCount.of(count_in.size + to - from) else fail TooLong {}
   tracks = arrays.map(Role.all, role => Track(parts.part(role).strokes, song.tempo))
-  Studio { tracks, count_in, length }
+  Studio { tracks, count_in, from, to, length }
 }
 
-// A bar of clicks, so that a player can come in on time.
-fn count_in_for(song: Song) -> List<F64> {
+// A bar of clicks, so that a player can come in on time. If the song's first bar starts with a
+// rest, they go on until the tick at which somebody enters.
+fn count_in_for(song: Song, entry: Int) -> List<F64> {
   var samples = List<F64>()
-  for beat in 1..=song.beats {
-    samples += tone.click(beat == 1)
-    samples.grow_to(sample_at(beat * ticks_per_beat, song.tempo), 0.0)
+  end = song.bar_ticks() + entry
+  for tick in 0..end by ticks_per_beat {
+    next = sample_at(min(tick + ticks_per_beat, end), song.tempo)
+    samples += tone.click(tick % song.bar_ticks() == 0)
+    samples.truncate(next)
+    samples.grow_to(next, 0.0)
   }
 
   samples
 }
 
 fn Studio.each_block<E>(self, mix: Mix, use: fn([F64]) fails E) {
-  music = @length - @count_in.size
-  for from in 0..music by block_size {
-    var block = List.filled(min(block_size, music - from), 0.0)
+  for from in @from..@to by block_size {
+    var block = List.filled(min(block_size, @to - from), 0.0)
     for role in Role.all { @tracks[Int(role)].add_to(edit block, from, mix.level(role)) }
     use(block)
   }

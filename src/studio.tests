@@ -12,11 +12,14 @@ fn recorded(song: Song, mix: Mix) -> List<F64> {
   )
 }
 
-test "a bar of clicks comes first, and then the tune on time" {
+test "clicks count a bar and the rest before a pickup, and then the tune is on time" {
   samples = recorded(sample("| r A4 |", ["beats: 2"]), :band)
   expect samples.size == 2 * 44_100 + 11_025
-  expect loudest(samples[..1000]) > 0.1 and loudest(samples[22_050..23_000]) > 0.1
-  expect loudest(samples[26_000..=66_150]) == 0.0 and loudest(samples[66_150..66_200]) > 0.05
+  for beat in samples[..66_150].chunks(22_050) {
+    expect loudest(beat[..1000]) > 0.1 and loudest(beat[4000..]) == 0.0
+  }
+
+  expect samples[66_150] == 0.0 and loudest(samples[66_150..66_200]) > 0.05
   expect loudest(samples).is_near(0.9, 0.0001)
 }
 
@@ -34,7 +37,7 @@ test "a player's own part stands out, and the others can still be heard" {
 }
 
 test "a song of rests is silent after its clicks" {
-  expect loudest(recorded(sample("| r |", ["beats: 1"]), :band)[22_050..]) == 0.0
+  expect loudest(recorded(sample("| r | r |", ["beats: 1"]), :band)[44_100..]) == 0.0
 }
 
 test "a song that no WAV file can hold is refused" {
