@@ -16,3 +16,30 @@
    the lead. A part that its player can manage isn't thinned.
 6. The inner parts move as little as they can while filling out the chords.
 7. Each recording plays the written parts, in tune and in time, and a player can pick out their own.
+
+## Other rules
+- Each inner pan plays one note, or two that are from a third to a sixth apart. Between them they
+  cover as much of the chord as they can: first its third, then its seventh or sixth, then a ninth or
+  the like, then the root, and the fifth last. Next they use as many sticks as they can, and then keep
+  the cello from crossing above the second. Movement is least among the voicings that do all that.
+- Movement is the semitones that all four sticks travel, over the whole song. It's counted across
+  `[NC]`, but not across a chord that the pan sits out. A tie goes to the notes nearest a third of the
+  way up each pan.
+- The note after a slash belongs to the chord, but only the bass plays it if it's not otherwise in it.
+- The bass starts each chord on the lowest root (or slash note) on its pan. If the pan lacks a note
+  that the line wants, another note of the chord stands in.
+- A pan with no note to play in a chord rests during it.
+- A strum starts again in each bar. A chord that falls between two strums is still struck once.
+- The band stops strumming and holds its notes once the last bar, the last chord and the melody's last
+  note have all begun.
+- Two notes struck together count as one stroke. When two strokes are too close, the one that stays is
+  the held ending, then the first of a chord, then the one on the stronger beat, and then the earlier.
+- A note of two beats or more is rolled, in any part, at up to 12 strokes a second. That doesn't count
+  as altering the melody. A player who can't make 5 strokes a second strikes it once and lets it ring.
+- A length has to be a whole number of 24ths of a beat.
+- Parts name notes as pans are usually labeled (C# Eb F# Ab Bb), however the song spelled them.
+- In a recording, a note fades for a quarter of a second after its written end. If the first bar starts
+  with a rest, the clicks go on through that bar until somebody enters.
+- Recordings are mono, 16-bit and 44.1 kHz. A song that's too long for a WAV file (13.5 hours) is refused.
+- A refused song writes nothing. Each recording is replaced whole or not at all, but a run that fails
+  partway can leave some old ones beside the new. Two runs into one folder take turns.
