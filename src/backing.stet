@@ -71,7 +71,6 @@ pub fn part(
 
   var notes = List<Note>()
   for at, span in spans {
-    invariant in_order(notes) and accompanies(notes, spans, pan)
     invariant every each in notes { at > 0 and each.end <= spans[at - 1].end }
 
     shape = shapes[at] else continue

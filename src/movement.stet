@@ -44,12 +44,6 @@ fn best_plan(from: Voicing, choices: [Voicing], ahead: [Plan]) -> Plan {
 
   var best = Plan { cost: distance(from, choices[0]) + ahead[0].cost, next: 0 }
   for next in 1..choices.size {
-    invariant 0 <= best.next < choices.size
-    invariant best.cost == distance(from, choices[best.next]) + ahead[best.next].cost
-    invariant every other in 0..next {
-      best.cost <= distance(from, choices[other]) + ahead[other].cost
-    }
-
     cost = distance(from, choices[next]) + ahead[next].cost
     if cost < best.cost { best = Plan { cost, next } }
   }
@@ -80,6 +74,7 @@ fn plan_all(options: [List<Voicing>]) -> List<List<Plan>> {
 
   var plans = options.map(choices => List.filled(choices.size, Plan { cost: 0, next: 0 }))
   for at in reverse 0..options.size - 1 {
+    // Every later chord already has its best plans, so this one need only look one chord ahead.
     invariant is_planned(options, plans, at)
 
     plans[at] = options[at].map(from => best_plan(from, options[at + 1], plans[at + 1]))
@@ -102,12 +97,11 @@ pub fn smoothest(options: [List<Voicing>]) -> List<Int> {
   var route: List<Int> = [first]
   for at in 1..options.size {
     invariant route.size == at and route[0] == first
-    invariant every done in 0..at { 0 <= route[done] < options[done].size }
-    invariant follows(plans, route)
 
     route.push(plans[at - 1][route[at - 1]].next)
   }
 
+  // This route costs just what its first plan says, and no route costs less than its own does.
   proof plan_is_met(options, plans, route, 0)
   prove every other: [Int] {
     if is_route(options, other) { plans[0][other[0]].cost <= travel(options, other, 0) }

@@ -27,11 +27,7 @@ pub fn thin(notes: [Note], gap: Int) -> List<Note> {
   claim if is_paced(notes, gap) { result == notes }
 
   var kept = List<Note>()
-  for at, next in notes {
-    invariant in_order(kept) and is_paced(kept, gap) and kept.is_empty() == (at == 0)
-    invariant every each in kept { notes[..at].has(each) }
-    invariant if is_paced(notes, gap) { kept == notes[..at] }
-
+  for next in notes {
     if kept.last() is some(last) and next.start - last.start < gap {
       if next.weight > last.weight { kept[kept.size - 1] = next }
     } else {

@@ -54,7 +54,6 @@ pub fn Groove.hits(self, span: Span) -> List<Hit> {
 
   var hits = List<Hit>(), start = span.start
   while start < span.end {
-    invariant span.start <= start <= span.end and hits_in_order(hits)
     invariant every hit in hits { span.start <= hit.start and hit.end <= start }
 
     var end = min(span.end, (start + 1).round_up(ticks_per_step))

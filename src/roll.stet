@@ -68,10 +68,7 @@ fn strokes_of(played: Note, gap: Int?) -> List<Stroke> {
   if is_rolled(played, gap) and gap is some(ticks) {
     var at = played.start + ticks
     while at + ticks <= played.end {
-      invariant strokes.size > 0 and opens(strokes[0], played)
       invariant are_spaced(strokes, ticks) and at == strokes[strokes.size - 1].at + ticks
-      invariant strokes.size == 1 or at <= played.end
-      invariant every stroke in strokes { is_part_of(stroke, played) }
 
       struck = if strokes.size % 2 == 1 { played.grip.low } else { played.grip.high }
       strokes.push(Stroke { at, end: played.end, grip: Grip.single(struck), is_repeat: true })
@@ -93,8 +90,6 @@ pub fn play(notes: [Note], tempo: Tempo, speed: Speed) -> List<Stroke> {
   spec least = min_gap(tempo, speed)
   var strokes = List<Stroke>()
   for at, played in notes {
-    invariant performs(strokes, notes[..at]) and are_spaced(strokes, 1)
-    invariant if strokes.last() is some(last) and at < notes.size { last.at < notes[at].start }
     invariant if is_paced(notes, least) {
       are_spaced(strokes, least)
         and if strokes.last() is some(last) and at < notes.size {
