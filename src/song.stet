@@ -1,5 +1,4 @@
 // Reads a song file, which has settings such as "tempo: 112", and bars, whose lines start with "|".
-import arrays
 import ./band { Player, Role }
 import ./bars { BadLine, BarReader }
 import ./note { ticks_per_beat }
@@ -14,9 +13,9 @@ pub data Song {
   tempo: Tempo,
   beats: Beats,
   style: Style,
-  players: [Player; 4],
+  players: List<Player>,  // one for each role, in their order
   tune: Tune,
-}
+} where players.size == 4
 
 pub fn Song.player(self, role: Role) -> read Player { @players[Int(role)] }
 
@@ -96,7 +95,7 @@ pub fn parse(text: Str) -> Song {
   beats = settings.optional("beats", "1 to 16", parse_beats) else 4
   style =
     settings.optional("strum", "calypso, reggae, waltz or held", Style.from_name) else :calypso
-  players = arrays.map(Role.all, role => settings.player(role))
+  players = Role.all.map(role => settings.player(role))
 
   var reader = BarReader(beats)
   for (number, line) in bar_lines {

@@ -1,5 +1,4 @@
 // Mixes the parts into recordings: one of the band, and one that features each player.
-import arrays
 import ./arrange { Arrangement }
 import ./band { Role }
 import ./note { ticks_per_beat }
@@ -39,7 +38,13 @@ const block_size = 16_384
 pub data TooLong {}
 
 // A recording is the count-in, and then the tracks from sample `from` up to `to`.
-pub type Studio { tracks: [Track; 4], count_in: List<F64>, from: Int, to: Int, length: SampleCount }
+pub type Studio {
+  tracks: List<Track>,
+  count_in: List<F64>,
+  from: Int,
+  to: Int,
+  length: SampleCount,
+}
 
 pub fn Studio.new(song: Song, parts: Arrangement) -> Studio {
   var entry = song.bar_ticks()
@@ -51,7 +56,7 @@ pub fn Studio.new(song: Song, parts: Arrangement) -> Studio {
   from = sample_at(entry, song.tempo)
   to = sample_at(song.tune.length, song.tempo) + track.release
   length = SampleCount.of(count_in.size + to - from) else fail TooLong {}
-  tracks = arrays.map(Role.all, role => Track(parts.part(role).strokes, song.tempo))
+  tracks = Role.all.map(role => Track(parts.part(role).strokes, song.tempo))
   Studio { tracks, count_in, from, to, length }
 }
 
