@@ -47,6 +47,12 @@ pub type Studio {
 }
 
 pub fn Studio.new(song: Song, parts: Arrangement) -> Studio {
+  claim if succeeds {
+    result.tracks.size == 4 and every role: Role {
+      result.tracks[Int(role)].plays(parts.part(role).strokes, song.tempo)
+    }
+  }
+
   var entry = song.bar_ticks()
   for role in Role.all {
     if parts.part(role).strokes.first() is some(first) { entry = min(entry, first.at) }

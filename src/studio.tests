@@ -23,17 +23,65 @@ test "clicks count a bar and the rest before a pickup, and then the tune is on t
   expect loudest(samples).is_near(0.9, 0.0001)
 }
 
+// Each pan has one note, by which it can be told from the others. The hertz are in the roles'
+// order.
+const one_note_pans: List<Text> = [
+  "lead pan: A5", "second pan: G4", "cello pan: E3", "bass pan: C2",
+]
+
+const hertz = [880.0, 392.0, 164.81, 65.41]
+
 test "a player's own part stands out, and the others can still be heard" {
-  // Each pan has one note, by which it can be told from the others.
-  pans: List<Text> = ["bass pan: C2", "cello pan: E3", "second pan: G4", "lead pan: A5"]
-  song = sample("| [C] A5 |", pans + ["beats: 1"])
-  hertz = [880.0, 392.0, 164.81, 65.41]
+  song = sample("| [C] A5 |", one_note_pans + ["beats: 1"])
   featured = each(Role.all)
   samples = recorded(song, :featuring(featured))[22_050..44_100]
   own = strength(samples, hertz[Int(featured)])
   for other in Role.all.filter(role => role != featured) {
     expect own / 30.0 < strength(samples, hertz[Int(other)]) < own / 2.5
   }
+}
+
+test "the band's recording has every player, with the tune in front" {
+  samples = recorded(sample("| [C] A5 |", one_note_pans + ["beats: 1"]), :band)[22_050..44_100]
+  lead = strength(samples, hertz[0])
+  for backing in hertz[1..] { expect lead / 3.0 < strength(samples, backing) < lead }
+}
+
+test "in every recording a roll keeps its note sounding, while a beginner's dies away" {
+  beginner = each(Role.second, Role.bass)
+  settings = one_note_pans + ["beats: 2", "tempo: 60", "{beginner.name} player: beginner"]
+  samples = recorded(sample("| [C] A5:2 |", settings), each(all_mixes()))[88_200..176_400]
+  for role in Role.all {
+    early = strength(samples.first_items(11_025), hertz[Int(role)])
+    late = strength(samples.last_items(11_025), hertz[Int(role)])
+    if role == beginner { expect late < early / 8.0 } else { expect late > early / 4.0 }
+  }
+}
+
+test "a recording is the four parts' strokes, from the first entry to the last note's fading" {
+  // The band comes in before the tune, and at this tempo a tick is 375 samples.
+  song = sample("| r [C] r E5:1/2 G5:1/2 | [G7] D5:3 |", ["beats: 3", "tempo: 294"])
+  parts = arrange.arrange(song)
+  mix = each(all_mixes())
+  var expected = List.filled(144 * 375 + 11_025, 0.0)
+  for role in Role.all {
+    Track(parts.part(role).strokes, 294).add_to(edit expected, 0, mix.level(role))
+  }
+
+  gain = 0.9 / loudest(expected)
+  samples = recorded(song, mix)[72 * 375..]
+  expect samples.size == expected.size
+  for at in 24 * 375..samples.size { expect samples[at].is_near(gain * expected[at], 0.0001) }
+}
+
+test "the clicks stop after a song's first bar, and each bar's first is the higher" {
+  samples = recorded(sample("| r:2 | r A4 |", ["beats: 2"]), :band)
+  for beat, click in samples[..88_200].chunks(22_050).list() {
+    expect (strength(click[..1000], 1600.0) > strength(click[..1000], 1200.0)) == (beat % 2 == 0)
+    expect loudest(click) > 0.1
+  }
+
+  expect loudest(samples[88_200..110_250]) == 0.0 and loudest(samples[110_250..110_300]) > 0.05
 }
 
 test "a song of rests is silent after its clicks" {

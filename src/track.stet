@@ -26,11 +26,51 @@ fn force(stroke: Stroke) -> F64 {
   if stroke.is_repeat { 0.65 } else if stroke.at % ticks_per_beat == 0 { 1.0 } else { 0.85 }
 }
 
+// The ring is one of the stroke's notes, and starts on the stroke's sample.
+spec fn is_from(ring: Ring, stroke: Stroke, tempo: Tempo) -> Bool {
+  ring.start == stroke.at * 60 * 44_100 / (24 * tempo)
+    and (ring.pitch == stroke.grip.low or ring.pitch == stroke.grip.high)
+}
+
+spec fn sounds(rings: [Ring], stroke: Stroke, pitch: Pitch, tempo: Tempo) -> Bool {
+  any ring in rings { is_from(ring, stroke, tempo) and ring.pitch == pitch }
+}
+
+spec fn sounds_all(rings: [Ring], strokes: [Stroke], from: Int, tempo: Tempo) -> Bool {
+  every at, stroke in strokes {
+    if at >= from {
+      sounds(rings, stroke, stroke.grip.low, tempo)
+        and sounds(rings, stroke, stroke.grip.high, tempo)
+    }
+  }
+}
+
+spec fn sounds_only(rings: [Ring], strokes: [Stroke], tempo: Tempo) -> Bool {
+  every ring in rings {
+    any stroke in strokes { is_from(ring, stroke, tempo) }
+  }
+}
+
+// Both sticks of every stroke start a ring, and nothing else does.
+pub spec fn Track.plays(self, strokes: [Stroke], tempo: Tempo) -> Bool {
+  sounds_all(@rings, strokes, 0, tempo) and sounds_only(@rings, strokes, tempo)
+}
+
 pub fn Track.new(strokes: [Stroke], tempo: Tempo) -> Track {
+  claim result.plays(strokes, tempo)
+
   var track = Track { rings: [], tones: Map(), longest: 0 }, next_start = Map<Pitch, Int>()
-  for stroke in reverse strokes {
+  for at, stroke in reverse strokes {
+    invariant sounds_all(track.rings, strokes, at, tempo)
+    invariant sounds_only(track.rings, strokes, tempo)
+
     start = sample_at(stroke.at, tempo)
-    for pitch in stroke.grip.pitches() {
+    pitches = stroke.grip.pitches()
+    for stick, pitch in pitches {
+      invariant sounds_all(track.rings, strokes, at + 1, tempo)
+      invariant sounds_only(track.rings, strokes, tempo)
+      invariant every done in 0..stick { sounds(track.rings, stroke, pitches[done], tempo) }
+
       length = track.tones.get_or_insert_by(pitch, () => tone.pan(pitch)).size
       var fade = sample_at(stroke.end, tempo), stop = fade + release
       if next_start.get(pitch) is some(again) and again + restrike < stop {
