@@ -37,3 +37,64 @@ test "the sound is the same however it's cut into blocks" {
   cut = each(1, 5512, 5513, 30_000, 60_000)
   expect sound(track, 0, cut) + sound(track, cut, 70_000) == sound(track, 0, 70_000)
 }
+
+// One sample of a track, worked out from all of its strokes. Each note rings until it's struck
+// again or dies away, or else fades for a quarter of a second after its written end.
+fn plain_sample(strokes: [Stroke], tempo: Tempo, tones: Map<Pitch, List<F64>>, at: Int) -> F64 {
+  var total = 0.0
+  for index, stroke in strokes {
+    start = stroke.at * 110_250 / tempo
+    end = stroke.end * 110_250 / tempo
+    for struck, ringing in tones {
+      if not stroke.grip.pitches().has(struck) { continue }
+      unfaded = ringing.get(at - start) else continue
+      var fade = end, stop = min(end + 11_025, start + ringing.size)
+      if strokes[index + 1..].first_where(later => later.grip.pitches().has(struck))
+          is some(again) {
+        fade = min(fade, again.at * 110_250 / tempo)
+        stop = min(stop, again.at * 110_250 / tempo + 220)
+      }
+
+      if at >= stop { continue }
+      left = if at <= fade { 1.0 } else { F64(stop - at) / F64(stop - fade) }
+      total += unfaded * force(stroke) * left * left
+    }
+  }
+
+  total
+}
+
+// High notes are the quickest to make.
+table Sticks | grip: Grip {
+  lower      | Grip { low: 112, high: 112 }
+  upper      | Grip { low: 119, high: 119 }
+  both       | Grip { low: 112, high: 119 }
+}
+
+type Brisk = Int where 100 <= it <= 300
+type Ticks = Int where 1 <= it <= 60
+
+test "any stretch of a track agrees with a plain model" (
+  written: [(Sticks, Ticks, Bool); 4],
+  tempo: Brisk,
+) {
+  var notes = List<Note>(), end = 0
+  for (sticks, ticks, follows_rest) in written {
+    start = if follows_rest { end + 12 } else { end }
+    end = start + ticks
+    notes.push(Note { start, end, grip: sticks.grip })
+  }
+
+  strokes = roll.play(notes, tempo, 12)
+  track = Track(strokes, tempo)
+  tones = Map.of([Pitch(112), 119], struck => (struck, tone.pan(struck)))
+  for at in 0..end * 110_250 / tempo + 12_000 by 211 {
+    expect sound(track, at, at + 1)[0].is_near(plain_sample(strokes, tempo, tones, at), 0.000_001)
+  }
+}
+
+test "a stroke on the beat is the hardest, and a roll's are the softest" {
+  on_beat = Stroke { at: 24, end: 96, grip: Grip.single(60), is_repeat: false }
+  off_beat = Stroke { ..on_beat, at: 36 }
+  expect force(on_beat) > force(off_beat) > force(Stroke { ..on_beat, is_repeat: true }) > 0.5
+}

@@ -39,3 +39,10 @@ test "the header gives the sizes of the file and of its samples" {
   expect bytes.size == 44 and bytes.le32(4) == 236 and bytes.le32(40) == 200
   expect header(2_147_483_629).le32(4) == 0xffff_fffe
 }
+
+test "the header says mono, 16-bit and 44.1 kHz" {
+  bytes = header(0)
+  expect bytes[..4] == "RIFF".bytes and bytes[8..16] == "WAVEfmt ".bytes
+  expect bytes[16..36] == [16, 0, 0, 0, 1, 0, 1, 0, 0x44, 0xac, 0, 0, 0x88, 0x58, 1, 0, 2, 0, 16, 0]
+  expect bytes[36..40] == "data".bytes
+}
