@@ -24,6 +24,20 @@ test "a weak note gives way to the chord change after it" {
 
 test "of two equal notes, the first stays" { expect thinned([(0, 1), (6, 1)], 12) == [0] }
 
+test "a note isn't lost to one that's dropped itself" {
+  expect thinned([(66, 0), (84, 1), (96, 4)], 26) == [66, 96]
+}
+
+// Goes through the notes from the weightiest down, and keeps each one that there's still room for.
+fn plain_thinned(written: [(Int, Int)], gap: Int) -> List<Int> {
+  var kept = List<Int>()
+  for (start, _) in written.sorted_by(((start, weight)) => (-weight, start)) {
+    if kept.all(other => (other - start).abs() >= gap) { kept.push(start) }
+  }
+
+  kept.sorted()
+}
+
 test "a note is dropped only for a nearby one that matters as much" (steps: List<(u8, u8)>) {
   var written = List<(Int, Int)>(), start = 0
   for (wait, weight) in steps {
@@ -32,6 +46,7 @@ test "a note is dropped only for a nearby one that matters as much" (steps: List
   }
 
   left = thinned(written, 12)
+  expect left == plain_thinned(written, 12)
   for (dropped, weight) in written.filter(each => not left.has(each.0)) {
     expect written.any(other => 0 < (other.0 - dropped).abs() < 12 and other.1 >= weight)
   }
