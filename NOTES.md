@@ -18,13 +18,14 @@
 7. Each recording plays the written parts, in tune and in time, and a player can pick out their own.
 
 ## Other rules
-- Each inner pan plays one note, or two that are from a third to a sixth apart. Between them they
-  cover as much of the chord as they can: first its third, then its seventh or sixth, then a ninth or
-  the like, then the root, and the fifth last. Next they use as many sticks as they can, and then keep
-  the cello from crossing above the second. Movement is least among the voicings that do all that.
-- Movement is the semitones that all four sticks travel, over the whole song. It's counted across
-  `[NC]`, but not across a chord that the pan sits out. A tie goes to the notes nearest a third of the
-  way up each pan.
+- Each inner pan plays one note, or two that are from a minor third to a major sixth apart. Between
+  them they cover as much of the chord as they can: first its third, then its seventh or sixth, then a
+  thirteenth, then a ninth, then the root, and the fifth last. Next they use as many sticks as they
+  can, and then keep each of the cello's sticks from crossing above the same stick of the second's.
+  Movement is least among the voicings that do all that.
+- Movement is the semitones that all four sticks travel, over the whole song, before any thinning.
+  It's counted across `[NC]`, but not across a chord that the pan sits out. A tie goes to the notes
+  nearest a third of the way up each pan, starting with the first chord.
 - The note after a slash belongs to the chord, but only the bass plays it if it's not otherwise in it.
 - The bass starts each chord on the lowest root (or slash note) on its pan. If the pan lacks a note
   that the line wants, another note of the chord stands in.

@@ -31,8 +31,9 @@ fn grips(pan: [Pitch], chord: Chord) -> List<Grip?> {
 }
 
 // How much each of a chord's tones is missed, in their order. The third and the seventh say what
-// kind of chord it is, and the bass has the root and the fifth anyway.
-const tone_weights = [4, 32, 1, 16, 8, 2]
+// kind of chord it is, and the bass has the root and the fifth anyway. Each outweighs all the
+// lesser ones together.
+const tone_weights = [2, 32, 1, 16, 8, 4]
 
 fn sounds(grip: Grip?, tone: Int) -> Bool {
   grip is some(held) and (held.low % 12 == tone or held.high % 12 == tone)
