@@ -4,18 +4,61 @@ import ./note { Grip }
 // What the two inner parts play for one chord. A pan with none of the chord's notes has no grip.
 pub data Voicing { second: Grip?, cello: Grip? }
 
+// The rule for movement, which the claims keep apart from the code that measures it.
+spec fn moved(from: Grip?, to: Grip?) -> Int {
+  if from is some(a) and to is some(b) {
+    max(a.low - b.low, b.low - a.low) + max(a.high - b.high, b.high - a.high)
+  } else {
+    0
+  }
+}
+
+// The semitones that all four sticks travel, from the voicing at `from` to the last.
+pub spec fn total(voicings: [Voicing], from: Int) -> Int {
+  if from < 0 or from + 1 >= voicings.size { return 0 }
+  moved(voicings[from].second, voicings[from + 1].second)
+    + moved(voicings[from].cello, voicings[from + 1].cello)
+    + total(voicings, from + 1)
+}
+
+pub spec fn picks_from(options: [List<Voicing>], voicings: [Voicing]) -> Bool {
+  voicings.size == options.size and every at in 0..options.size { options[at].has(voicings[at]) }
+}
+
+// Picks one of each chord's options, so that the sticks travel least.
+pub fn least_moving(options: [List<Voicing>]) -> List<Voicing> {
+  require options.all(choices => choices.size > 0)
+  claim picks_from(options, result)
+  claim every other: [Voicing] {
+    if picks_from(options, other) { total(result, 0) <= total(other, 0) }
+  }
+
+  route = smoothest(options)
+  picked = List.filled_by(options.size, at => options[at][route[at]])
+  proof travel_is_total(options, route, picked, 0)
+  prove every other: [Voicing] {
+    if picks_from(options, other) { total(picked, 0) <= total(other, 0) }
+  } by {
+    if picks_from(options, other) { travel_is_total(options, route_of(options, other), other, 0) }
+  }
+
+  picked
+}
+
 // The semitones that both sticks move. Going to or from a rest isn't a move.
 fn stick_movement(from: Grip?, to: Grip?) -> Int {
   (some(a), some(b)) = (from, to) else return 0
   (a.low - b.low).abs() + (a.high - b.high).abs()
 }
 
-pub fn distance(from: Voicing, to: Voicing) -> Int {
+fn distance(from: Voicing, to: Voicing) -> Int {
+  claim result == moved(from.second, to.second) + moved(from.cello, to.cello)
+
   stick_movement(from.second, to.second) + stick_movement(from.cello, to.cello)
 }
 
 // A route picks one of each chord's options, by its index.
-pub spec fn is_route(options: [List<Voicing>], route: [Int]) -> Bool {
+spec fn is_route(options: [List<Voicing>], route: [Int]) -> Bool {
   route.size == options.size and every at in 0..route.size { 0 <= route[at] < options[at].size }
 }
 
@@ -84,7 +127,7 @@ fn plan_all(options: [List<Voicing>]) -> List<List<Plan>> {
 }
 
 // Of equally smooth routes, it takes the one that uses earlier options sooner.
-pub fn smoothest(options: [List<Voicing>]) -> List<Int> {
+fn smoothest(options: [List<Voicing>]) -> List<Int> {
   require options.all(choices => choices.size > 0)
   claim is_route(options, result)
   claim every other: [Int] {
@@ -133,4 +176,18 @@ proof fn nothing_beats_plan(options: [List<Voicing>], plans: [List<Plan>], route
   decreases route.size - at
 
   if at + 1 < route.size { nothing_beats_plan(options, plans, route, at + 1) }
+}
+
+spec fn route_of(options: [List<Voicing>], voicings: [Voicing]) -> [Int] {
+  if voicings.size != options.size { return [] }
+  range_list(0, options.size).map(at => options[at].find(voicings[at]) else 0)
+}
+
+proof fn travel_is_total(options: [List<Voicing>], route: [Int], voicings: [Voicing], at: Int) {
+  require is_route(options, route), voicings.size == route.size, at >= 0
+  require every each in 0..route.size { voicings[each] == options[each][route[each]] }
+  claim travel(options, route, at) == total(voicings, at)
+  decreases route.size - at
+
+  if at + 1 < route.size { travel_is_total(options, route, voicings, at + 1) }
 }

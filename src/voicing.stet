@@ -14,19 +14,79 @@ pub spec fn suits_if_any(grip: Grip?, pan: [Pitch], chord: Chord) -> Bool {
   if grip is some(held) { suits(held, pan, chord) }
 }
 
+// One note, or two from a third to a sixth apart, and never a slash note that isn't among the
+// chord's tones. A pan rests only if it has none of those.
+pub spec fn is_allowed(grip: Grip?, pan: [Pitch], chord: Chord) -> Bool {
+  held = grip else return every each in pan { not chord.tones.has(each % 12) }
+  pan.has(held.low)
+    and pan.has(held.high)
+    and chord.tones.has(held.low % 12)
+    and chord.tones.has(held.high % 12)
+    and (held.high == held.low or held.low + 3 <= held.high <= held.low + 9)
+}
+
+spec fn both_allowed(
+  voicing: Voicing,
+  chord: Chord,
+  second_pan: [Pitch],
+  cello_pan: [Pitch],
+) -> Bool {
+  is_allowed(voicing.second, second_pan, chord) and is_allowed(voicing.cello, cello_pan, chord)
+}
+
+// No voicing that the two pans could play fills the chord out better.
+spec fn is_fullest(
+  voicing: Voicing,
+  chord: Chord,
+  second_pan: [Pitch],
+  cello_pan: [Pitch],
+) -> Bool {
+  both_allowed(voicing, chord, second_pan, cello_pan) and every other: Voicing {
+    if both_allowed(other, chord, second_pan, cello_pan) {
+      merit(other, chord) <= merit(voicing, chord)
+    }
+  }
+}
+
+pub spec fn fill_out(
+  voicings: [Voicing],
+  spans: [Span],
+  second_pan: [Pitch],
+  cello_pan: [Pitch],
+) -> Bool {
+  voicings.size == spans.size
+    and every at, span in spans { is_fullest(voicings[at], span.chord, second_pan, cello_pan) }
+}
+
 // Every single note of the chord that the pan has, and every pair from a third to a sixth apart.
 // If there's none, the only choice is to rest.
 fn grips(pan: [Pitch], chord: Chord) -> List<Grip?> {
   claim every grip in result { suits_if_any(grip, pan, chord) }
+  claim result.size > 0
+  claim every grip: Grip? { result.has(grip) == is_allowed(grip, pan, chord) }
 
   notes = pan.filter(each => chord.tones.has(each % 12))
   var found = List<Grip?>()
-  for low in notes {
-    for high in notes {
+  for row, low in notes {
+    invariant every grip in found { grip is not none and is_allowed(grip, pan, chord) }
+    invariant every held: Grip {
+      if is_allowed(held, pan, chord) and notes[..row].has(held.low) { found.has(held) }
+    }
+
+    for column, high in notes {
+      invariant every grip in found { grip is not none and is_allowed(grip, pan, chord) }
+      invariant every held: Grip {
+        if is_allowed(held, pan, chord)
+            and (notes[..row].has(held.low) or held.low == low and notes[..column].has(held.high)) {
+          found.has(held)
+        }
+      }
+
       if high == low or 3 <= high - low <= 9 { found.push(Grip { low, high }) }
     }
   }
 
+  prove if notes.size > 0 { found.has(Grip.single(notes[0])) }
   if found.is_empty() { [none] } else { found }
 }
 
@@ -47,6 +107,8 @@ fn note_count(grip: Grip?) -> Int {
 // Ranks a voicing by the chord's tones that it has, then by how many sticks it uses, and then by
 // whether the cello stays out from above the second.
 fn merit(voicing: Voicing, chord: Chord) -> (Int, Int, Bool) {
+  claim result.0 >= 0 and result.1 >= 0
+
   var weight = 0
   for index, tone in chord.tones {
     if sounds(voicing.second, tone) or sounds(voicing.cello, tone) { weight += tone_weights[index] }
@@ -70,10 +132,40 @@ fn options(chord: Chord, second_pan: [Pitch], cello_pan: [Pitch]) -> List<Voicin
     suits_if_any(option.second, second_pan, chord) and suits_if_any(option.cello, cello_pan, chord)
   }
 
+  claim every voicing: Voicing {
+    result.has(voicing) == is_fullest(voicing, chord, second_pan, cello_pan)
+  }
+
+  second_grips = grips(second_pan, chord)
   cello_grips = grips(cello_pan, chord)
   var best = List<Voicing>(), best_merit = (0, 0, false)
-  for second in grips(second_pan, chord) {
-    for cello in cello_grips {
+  for row, second in second_grips {
+    invariant row == 0 or best.size > 0
+    invariant if best.is_empty() { best_merit == (0, 0, false) }
+    invariant every each in best {
+      both_allowed(each, chord, second_pan, cello_pan) and merit(each, chord) == best_merit
+    }
+
+    invariant every seen: Voicing {
+      if second_grips[..row].has(seen.second) and cello_grips.has(seen.cello) {
+        merit(seen, chord) < best_merit or best.has(seen)
+      }
+    }
+
+    for column, cello in cello_grips {
+      invariant row == 0 and column == 0 or best.size > 0
+      invariant if best.is_empty() { best_merit == (0, 0, false) }
+      invariant every each in best {
+        both_allowed(each, chord, second_pan, cello_pan) and merit(each, chord) == best_merit
+      }
+
+      invariant every seen: Voicing {
+        if second_grips[..row].has(seen.second) and cello_grips.has(seen.cello)
+            or seen.second == second and cello_grips[..column].has(seen.cello) {
+          merit(seen, chord) < best_merit or best.has(seen)
+        }
+      }
+
       voicing = Voicing { second, cello }
       its_merit = merit(voicing, chord)
       if its_merit > best_merit {
@@ -98,7 +190,12 @@ pub fn choose(spans: [Span], second_pan: [Pitch], cello_pan: [Pitch]) -> List<Vo
       and suits_if_any(result[at].cello, cello_pan, span.chord)
   }
 
-  all = spans.map(span => options(span.chord, second_pan, cello_pan))
-  route = movement.smoothest(all)
-  List.filled_by(spans.size, at => all[at][route[at]])
+  claim fill_out(result, spans, second_pan, cello_pan)
+  claim every other: [Voicing] {
+    if fill_out(other, spans, second_pan, cello_pan) {
+      movement.total(result, 0) <= movement.total(other, 0)
+    }
+  }
+
+  movement.least_moving(spans.map(span => options(span.chord, second_pan, cello_pan)))
 }
