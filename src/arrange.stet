@@ -1,13 +1,14 @@
 // Makes the band's four parts from a song.
 import ./backing { Shape, accompanies }
 import ./band { Role }
+import ./movement { Voicing }
 import ./note { Note, in_order }
 import ./pace { is_paced, min_gap }
 import ./pitch { Pitch }
 import ./rhythm { Groove }
 import ./roll { Stroke, are_spaced, performs }
 import ./song { Song }
-import ./voicing
+import ./voicing { is_smoothest }
 
 pub data Part {
   notes: List<Note>,         // what's printed
@@ -62,6 +63,29 @@ spec fn is_good_backing(part: Part, song: Song, role: Role) -> Bool {
     and is_within_speed(part, song, role)
 }
 
+// The part is the pattern, played in full on these shapes, but for the strokes that are too close
+// to a weightier one for this player.
+spec fn is_fitted(part: Part, song: Song, role: Role, pattern: Str, shapes: [Shape?]) -> Bool {
+  any full: [Note] {
+    in_order(full)
+      and backing.is_in_full(full, song.tune.spans, shapes, groove(song, pattern))
+      and pace.is_thinning(part.notes, full, min_gap(song.tempo, song.player(role).speed))
+      and part.dropped == full.size - part.notes.size
+      and if is_paced(full, min_gap(song.tempo, song.player(role).speed)) { part.notes == full }
+  }
+}
+
+// The inner parts are on voicings that fill out the chords with the least movement.
+spec fn strum_smoothly(parts: Arrangement, song: Song) -> Bool {
+  any voicings: [Voicing] {
+    second = voicings.map(each => each.second.map(Shape.strummed))
+    cello = voicings.map(each => each.cello.map(Shape.strummed))
+    is_smoothest(voicings, song.tune.spans, song.player(:second).pan, song.player(:cello).pan)
+      and is_fitted(parts.second, song, :second, song.style.second, second)
+      and is_fitted(parts.cello, song, :cello, song.style.cello, cello)
+  }
+}
+
 pub fn arrange(song: Song) -> Arrangement {
   claim fails == any each in song.tune.melody { not song.player(:lead).pan.has(each.grip.low) }
   claim if succeeds {
@@ -78,18 +102,27 @@ pub fn arrange(song: Song) -> Arrangement {
       and is_good_backing(result.bass, song, :bass)
   }
 
+  // The band plays its style's rhythms, and nobody is thinned more than they need to be.
+  claim if succeeds {
+    strum_smoothly(result, song)
+      and is_fitted(result.bass, song, :bass, song.style.bass, bass_shapes(song))
+  }
+
   lead = lead_part(song)
   spans = song.tune.spans
   voicings = voicing.choose(spans, song.player(:second).pan, song.player(:cello).pan)
   second_shapes = voicings.map(each => each.second.map(Shape.strummed))
   cello_shapes = voicings.map(each => each.cello.map(Shape.strummed))
-  bass_shapes = spans.map(span => backing.bass_shape(span.chord, song.player(:bass).pan))
   Arrangement {
     lead,
     second: backing_part(song, :second, song.style.second, second_shapes),
     cello: backing_part(song, :cello, song.style.cello, cello_shapes),
-    bass: backing_part(song, :bass, song.style.bass, bass_shapes),
+    bass: backing_part(song, :bass, song.style.bass, bass_shapes(song)),
   }
+}
+
+fn bass_shapes(song: Song) -> List<Shape?> {
+  song.tune.spans.map(span => backing.bass_shape(span.chord, song.player(:bass).pan))
 }
 
 fn lead_part(song: Song) -> Part {
@@ -112,10 +145,10 @@ fn backing_part(song: Song, role: Role, pattern: Str, shapes: [Shape?]) -> Part 
   }
 
   claim is_good_backing(result, song, role)
+  claim is_fitted(result, song, role, pattern, shapes)
 
   player = song.player(role)
-  groove = Groove { pattern, bar_ticks: song.bar_ticks(), ending: ending(song) }
-  full = backing.part(song.tune.spans, shapes, groove, proof_only(player.pan))
+  full = backing.part(song.tune.spans, shapes, groove(song, pattern), proof_only(player.pan))
   notes = pace.thin(full, min_gap(song.tempo, player.speed))
   var sat_out = List<Text>()
   for at, span in song.tune.spans {
@@ -128,6 +161,10 @@ fn backing_part(song: Song, role: Role, pattern: Str, shapes: [Shape?]) -> Part 
     dropped: full.size - notes.size,
     sat_out,
   }
+}
+
+fn groove(song: Song, pattern: Str) -> Groove {
+  Groove { pattern, bar_ticks: song.bar_ticks(), ending: ending(song) }
 }
 
 // The band holds its notes once the last bar, the last chord and the melody's last note have begun.

@@ -21,6 +21,15 @@ test "a beginner's part is thinned, and nobody else's" {
   expect parts.cello == arrange(sample(two_bars)).cello
 }
 
+test "a player who is just fast enough keeps every stroke" {
+  // The second's strum has sixteenth notes, which come at a fifteenth of the tempo in a second.
+  speed = each(2..=20)
+  fitting = arrange(sample(two_bars, ["tempo: {15 * speed}", "second player: {speed}"])).second
+  expect fitting.notes.size == 13 and fitting.dropped == 0
+  slower = arrange(sample(two_bars, ["tempo: {15 * speed}", "second player: {speed - 1}"])).second
+  expect slower.notes.size == 7 and slower.dropped == 6
+}
+
 test "the melody is kept even when it's too fast for the lead" {
   song = sample("| [C] C5:1/4 D5:1/4 E5:1/4 F5:1/4 G5:3 |", ["lead player: 1"])
   expect arrange(song).lead.strokes.map(stroke => stroke.at) == [0, 6, 12, 18, 24]

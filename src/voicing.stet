@@ -16,7 +16,7 @@ pub spec fn suits_if_any(grip: Grip?, pan: [Pitch], chord: Chord) -> Bool {
 
 // One note, or two from a third to a sixth apart, and never a slash note that isn't among the
 // chord's tones. A pan rests only if it has none of those.
-pub spec fn is_allowed(grip: Grip?, pan: [Pitch], chord: Chord) -> Bool {
+spec fn is_allowed(grip: Grip?, pan: [Pitch], chord: Chord) -> Bool {
   held = grip else return every each in pan { not chord.tones.has(each % 12) }
   pan.has(held.low)
     and pan.has(held.high)
@@ -48,7 +48,7 @@ spec fn is_fullest(
   }
 }
 
-pub spec fn fill_out(
+spec fn fill_out(
   voicings: [Voicing],
   spans: [Span],
   second_pan: [Pitch],
@@ -56,6 +56,20 @@ pub spec fn fill_out(
 ) -> Bool {
   voicings.size == spans.size
     and every at, span in spans { is_fullest(voicings[at], span.chord, second_pan, cello_pan) }
+}
+
+// The voicings fill out their chords, and no others that do would move less.
+pub spec fn is_smoothest(
+  voicings: [Voicing],
+  spans: [Span],
+  second_pan: [Pitch],
+  cello_pan: [Pitch],
+) -> Bool {
+  fill_out(voicings, spans, second_pan, cello_pan) and every other: [Voicing] {
+    if fill_out(other, spans, second_pan, cello_pan) {
+      movement.total(voicings, 0) <= movement.total(other, 0)
+    }
+  }
 }
 
 // Every single note of the chord that the pan has, and every pair from a third to a sixth apart.
@@ -190,12 +204,7 @@ pub fn choose(spans: [Span], second_pan: [Pitch], cello_pan: [Pitch]) -> List<Vo
       and suits_if_any(result[at].cello, cello_pan, span.chord)
   }
 
-  claim fill_out(result, spans, second_pan, cello_pan)
-  claim every other: [Voicing] {
-    if fill_out(other, spans, second_pan, cello_pan) {
-      movement.total(result, 0) <= movement.total(other, 0)
-    }
-  }
+  claim is_smoothest(result, spans, second_pan, cello_pan)
 
   movement.least_moving(spans.map(span => options(span.chord, second_pan, cello_pan)))
 }
