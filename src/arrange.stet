@@ -6,7 +6,7 @@ import ./note { Note, in_order }
 import ./pace { is_paced, min_gap }
 import ./pitch { Pitch }
 import ./rhythm { Groove }
-import ./roll { Stroke, are_spaced, performs }
+import ./roll { Stroke, are_spaced, performs, rolls_are_spaced, rolls_long_notes }
 import ./song { Song }
 import ./voicing { is_smoothest }
 
@@ -56,11 +56,17 @@ spec fn is_within_speed(part: Part, song: Song, role: Role) -> Bool {
   are_spaced(part.strokes, min_gap(song.tempo, song.player(role).speed))
 }
 
+spec fn is_well_rolled(part: Part, song: Song, role: Role) -> Bool {
+  rolls_long_notes(part.strokes, part.notes, song.player(role).speed)
+    and rolls_are_spaced(part.strokes, min_gap(song.tempo, song.player(role).speed))
+}
+
 spec fn is_good_backing(part: Part, song: Song, role: Role) -> Bool {
   is_playable(part, song.player(role).pan)
     and accompanies(part.notes, song.tune.spans, song.player(role).pan)
     and never_clashes(part, song)
     and is_within_speed(part, song, role)
+    and is_well_rolled(part, song, role)
 }
 
 // The part is the pattern, played in full on these shapes, but for the strokes that are too close
@@ -89,7 +95,9 @@ spec fn strum_smoothly(parts: Arrangement, song: Song) -> Bool {
 pub fn arrange(song: Song) -> Arrangement {
   claim fails == any each in song.tune.melody { not song.player(:lead).pan.has(each.grip.low) }
   claim if succeeds {
-    result.lead.notes == song.tune.melody and is_playable(result.lead, song.player(:lead).pan)
+    result.lead.notes == song.tune.melody
+      and is_playable(result.lead, song.player(:lead).pan)
+      and is_well_rolled(result.lead, song, :lead)
   }
 
   claim if succeeds and is_paced(song.tune.melody, min_gap(song.tempo, song.player(:lead).speed)) {

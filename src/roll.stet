@@ -14,8 +14,14 @@ const fastest_roll = 12
 pub fn roll_gap(tempo: Tempo, speed: Speed) -> Int? {
   claim if result is some(gap) { gap >= min_gap(tempo, speed) and 0 < gap <= long_note / 2 }
   claim (result is none) == (speed < 5)
+  claim if result is some(gap) { gap >= min_gap(tempo, 12) }
 
   if speed < slowest_roll { none } else { min_gap(tempo, min(speed, fastest_roll)) }
+}
+
+// A note of two beats or more is rolled, by a player who can make five strokes a second.
+pub spec fn calls_for_roll(played: Note, speed: Speed) -> Bool {
+  played.end - played.start >= 48 and speed >= 5
 }
 
 pub fn is_rolled(played: Note, gap: Int?) -> Bool {
@@ -51,6 +57,35 @@ pub spec fn are_spaced(strokes: [Stroke], gap: Int) -> Bool {
   every at in 1..strokes.size { strokes[at].at - strokes[at - 1].at >= gap }
 }
 
+spec fn repeats(strokes: [Stroke], played: Note) -> Bool {
+  any stroke in strokes { stroke.is_repeat and is_part_of(stroke, played) }
+}
+
+// The notes that call for a roll get one, and every other stroke is the start of a note.
+pub spec fn rolls_long_notes(strokes: [Stroke], notes: [Note], speed: Speed) -> Bool {
+  every played in notes {
+    if calls_for_roll(played, speed) { repeats(strokes, played) }
+  }
+    and every stroke in strokes {
+      any played in notes {
+        if stroke.is_repeat {
+          is_part_of(stroke, played) and calls_for_roll(played, speed)
+        } else {
+          opens(stroke, played)
+        }
+      }
+    }
+}
+
+// There's time before and after each repeat, however close the written notes are.
+pub spec fn rolls_are_spaced(strokes: [Stroke], gap: Int) -> Bool {
+  every at in 1..strokes.size {
+    if strokes[at].is_repeat or strokes[at - 1].is_repeat {
+      strokes[at].at - strokes[at - 1].at >= gap
+    }
+  }
+}
+
 // A roll on two notes starts with both, and then takes them in turn, one for each stick. It stops a
 // whole gap before the note ends, to leave time for the next.
 fn strokes_of(played: Note, gap: Int?) -> List<Stroke> {
@@ -61,6 +96,15 @@ fn strokes_of(played: Note, gap: Int?) -> List<Stroke> {
     or gap is some(ticks)
       and are_spaced(result, ticks)
       and result[result.size - 1].at + ticks <= played.end
+  claim every index, stroke in result { stroke.is_repeat == (index > 0) }
+
+  // A roll is even, and goes on for as long as there's time for another stroke.
+  claim if is_rolled(played, gap) and gap is some(ticks) {
+    result[result.size - 1].at + 2 * ticks > played.end
+      and every index in 1..result.size { result[index].at == result[index - 1].at + ticks }
+  } else {
+    result.size == 1
+  }
 
   var strokes: List<Stroke> = [
     Stroke { at: played.start, end: played.end, grip: played.grip, is_repeat: false },
@@ -83,7 +127,10 @@ pub fn play(notes: [Note], tempo: Tempo, speed: Speed) -> List<Stroke> {
   proved require in_order(notes)
   claim performs(result, notes) and are_spaced(result, 1)
 
+  claim rolls_long_notes(result, notes, speed)
+
   // Rolling never makes a part too fast.
+  claim rolls_are_spaced(result, min_gap(tempo, speed))
   claim if is_paced(notes, min_gap(tempo, speed)) { are_spaced(result, min_gap(tempo, speed)) }
 
   gap = roll_gap(tempo, speed)
@@ -95,6 +142,25 @@ pub fn play(notes: [Note], tempo: Tempo, speed: Speed) -> List<Stroke> {
         and if strokes.last() is some(last) and at < notes.size {
           last.at + least <= notes[at].start
         }
+    }
+
+    invariant rolls_are_spaced(strokes, least)
+    invariant if strokes.last() is some(last) and last.is_repeat and at < notes.size {
+      last.at + least <= notes[at].start
+    }
+
+    invariant every done in 0..at {
+      if calls_for_roll(notes[done], speed) { repeats(strokes, notes[done]) }
+    }
+
+    invariant every stroke in strokes {
+      any each in notes {
+        if stroke.is_repeat {
+          is_part_of(stroke, each) and calls_for_roll(each, speed)
+        } else {
+          opens(stroke, each)
+        }
+      }
     }
 
     strokes += strokes_of(played, gap)
