@@ -1,14 +1,16 @@
 // Writes the parts out for the players: a line for each bar, with the counts on which to strike.
 import printf
 import ./arrange { Arrangement }
-import ./band { Role }
+import ./band { Role, Speed }
 import ./bars { as_beats }
-import ./note { Note, ticks_per_beat }
+import ./note { Note, in_order, ticks_per_beat }
 import ./pitch
 import ./roll
 import ./song { Song }
 
 pub fn write(song: Song, parts: Arrangement) -> Text {
+  proved require every role: Role { in_order(parts.part(role).notes) }
+
   var sheet = "{printf.replace_control_chars(song.title)}\n"
   sheet.add("{song.tempo} beats a minute, {song.beats} in a bar, {song.style.name} strum\n")
   chords = List.filled_by(song.bar_count(), bar => chords_in(song, bar))
@@ -16,7 +18,7 @@ pub fn write(song: Song, parts: Arrangement) -> Text {
   for role in Role.all {
     sheet.add("\n{role.name.upper_ascii()}\n")
     for bar, names in chords {
-      played = notes_in(song, role, parts.part(role).notes, bar)
+      played = line_for(song, parts, role, bar).words(song.bar_ticks())
       sheet.add("{"{bar + 1}".pad_start(4)}  {names.pad_end(width)}  {played}\n")
     }
   }
@@ -31,23 +33,71 @@ fn chords_in(song: Song, bar: Int) -> Text {
   if first == after { "NC" } else { spans[first..after].map(span => span.chord.name).join(" ") }
 }
 
-// Notes in a row that are the same are named once, as in "E4+G4 on 1& 2&, F4+A4 on 3 (roll 2)".
-fn notes_in(song: Song, role: Role, notes: [Note], bar: Int) -> Text {
+// A note as its player is told to play it.
+data Cue { note: Note, is_rolled: Bool }
+
+// What a player is told in one bar. `held` is the note that's still going from an earlier one.
+data Line { held: Cue?, cues: List<Cue> }
+
+// The cue is a note of the part, and says to roll just if this player's recording does.
+spec fn is_true_to(cue: Cue, notes: [Note], speed: Speed) -> Bool {
+  notes.has(cue.note) and cue.is_rolled == roll.calls_for_roll(cue.note, speed)
+}
+
+// The line has just the notes that start from `start` up to `end`, and any that's held into it.
+spec fn shows(line: Line, notes: [Note], start: Int, end: Int, speed: Speed) -> Bool {
+  every cue in line.cues {
+    is_true_to(cue, notes, speed) and start <= cue.note.start < end
+  }
+    and every at in 1..line.cues.size { line.cues[at - 1].note.end <= line.cues[at].note.start }
+    and every each in notes {
+      if start <= each.start < end {
+        any cue in line.cues { cue.note == each }
+      }
+    }
+    and match line.held {
+      some(cue) => is_true_to(cue, notes, speed) and cue.note.start < start < cue.note.end
+      none => every each in notes { not (each.start < start < each.end) }
+    }
+}
+
+fn line_for(song: Song, parts: Arrangement, role: Role, bar: Int) -> Line {
+  proved require in_order(parts.part(role).notes)
+  claim shows(
+    result,
+    parts.part(role).notes,
+    bar * song.beats * 24,
+    (bar + 1) * song.beats * 24,
+    song.player(role).speed,
+  )
+
+  notes = parts.part(role).notes
   start = bar * song.bar_ticks()
   first = notes.partition_point(each => each.start < start)
   after = notes.partition_point(each => each.start < start + song.bar_ticks())
   gap = roll.roll_gap(song.tempo, song.player(role).speed)
-
-  var phrases = List<Text>()
-  if notes.get(first - 1) is some(held) and held.end > start {
-    phrases.push(if roll.is_rolled(held, gap) { "keep rolling" } else { "let ring" })
+  cues = notes[first..after].map(each => Cue { note: each, is_rolled: roll.is_rolled(each, gap) })
+  if notes.get(first - 1) is some(last) and last.end > start {
+    return Line { held: Cue { note: last, is_rolled: roll.is_rolled(last, gap) }, cues }
   }
 
-  for run in notes[first..after].chunks_by(each => each.grip) {
-    var phrase = run[0].grip.pitches().map(pitch.name).join("+") + " on"
-    for each in run {
-      phrase.add(" {count(each.start - start)}")
-      if roll.is_rolled(each, gap) { phrase.add(" (roll {as_beats(each.end - each.start)})") }
+  Line { held: none, cues }
+}
+
+// Notes in a row that are the same are named once, as in "E4+G4 on 1& 2&, F4+A4 on 3 (roll 2)".
+fn Line.words(self, bar_ticks: Int) -> Text {
+  var phrases = List<Text>()
+  if @held is some(cue) {
+    phrases.push(if cue.is_rolled { "keep rolling" } else { "let ring" })
+  }
+
+  for run in @cues.chunks_by(cue => cue.note.grip) {
+    var phrase = run[0].note.grip.pitches().map(pitch.name).join("+") + " on"
+    for cue in run {
+      phrase.add(" {count(cue.note.start % bar_ticks)}")
+      if cue.is_rolled {
+        phrase.add(" (roll {as_beats(cue.note.end - cue.note.start)})")
+      }
     }
 
     phrases.push(phrase)

@@ -19,3 +19,12 @@ test "shows rolls, rests and notes that are held over a bar line" {
   expect lead_lines(bars, "beginner")[1..]
     == ["   2  C     C5 on 1 2, E5 on 3", "   3  F G7  let ring, C#5 on 2"]
 }
+
+test "each part says to roll only if its own player can" {
+  slow = each(Role.all)
+  song = sample("| [C] C5:4 | ~:4 |", ["strum: held", "{slow.name} player: beginner"])
+  printed = write(song, arrange.arrange(song)).split_text("\n\n").list()
+  for role in Role.all {
+    expect printed[1 + Int(role)].contains("roll") == (role != slow)
+  }
+}
