@@ -1,6 +1,6 @@
 import ./pitch
 import ./rhythm { Style }
-import ./samples { sample }
+import ./samples { Harmony, Musician, pan_with_gaps, sample }
 import ./song { Tempo }
 
 const two_bars = "| [C] E5 G5 C5:2 | [G7] D5 B4 [C] C5:2 |"
@@ -48,28 +48,7 @@ test "nobody accompanies a tune with no chords" {
     and parts.bass.notes.is_empty()
 }
 
-// Each chord's notes are spelled out here, apart from the program's own reading of its name.
-table Harmony   | label: Str | letters: Str {
-  c             | "C"        | "C E G"
-  g7            | "G7"       | "G B D F"
-  f_sharp_minor | "F#m"      | "F# A C#"
-  b_flat_over_c | "Bb/C"     | "Bb D F C"
-  d9            | "D9"       | "D F# A C E"
-  silence       | "NC"       | ""
-}
-
 data Bar { first: Harmony, second: Harmony, change: u8 }
-data Musician { missing: u16, speed: band.Speed }
-
-// Leaves out of two octaves every note whose bit is set, apart from the top one.
-fn pan_with_gaps(lowest: Pitch, missing: u16) -> Text {
-  var names: List<Text> = [pitch.name(lowest + 24)]
-  for step in 0..24 {
-    if ((Int(missing) >> (step % 16)) & 1) == 0 { names.push(pitch.name(lowest + step)) }
-  }
-
-  names.join(" ")
-}
 
 test "any band can play its parts, and they fit the chords" (
   bars: [Bar; 3],

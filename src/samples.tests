@@ -1,4 +1,6 @@
 // Songs for the tests.
+import ./band { Speed }
+import ./pitch { Pitch }
 import ./song { Song }
 
 const usual_settings: List<Text> = [
@@ -22,4 +24,26 @@ pub fn song_text(bars: Str, settings: [Text] = []) -> Text {
 
 pub fn sample(bars: Str, settings: [Text] = []) -> Song {
   song.parse(song_text(bars, settings)) catch e { panic("{e.message}") }
+}
+
+// Each chord's notes are spelled out here, apart from the program's own reading of its name.
+pub table Harmony | label: Str | letters: Str {
+  c               | "C"        | "C E G"
+  g7              | "G7"       | "G B D F"
+  f_sharp_minor   | "F#m"      | "F# A C#"
+  b_flat_over_c   | "Bb/C"     | "Bb D F C"
+  d9              | "D9"       | "D F# A C E"
+  silence         | "NC"       | ""
+}
+
+pub data Musician { missing: u16, speed: Speed }
+
+// Leaves out of two octaves every note whose bit is set, apart from the top one.
+pub fn pan_with_gaps(lowest: Pitch, missing: u16) -> Text {
+  var names: List<Text> = [pitch.name(lowest + 24)]
+  for step in 0..24 {
+    if ((Int(missing) >> (step % 16)) & 1) == 0 { names.push(pitch.name(lowest + step)) }
+  }
+
+  names.join(" ")
 }

@@ -1,4 +1,6 @@
-import ./samples { sample }
+import ./rhythm { Style }
+import ./samples { Harmony, Musician, pan_with_gaps, sample }
+import ./song { Beats, Tempo }
 
 fn lead_lines(bars: Str, player: Str) -> List<Text> {
   song = sample(bars, ["lead player: {player}"])
@@ -27,4 +29,176 @@ test "each part says to roll only if its own player can" {
   for role in Role.all {
     expect printed[1 + Int(role)].contains("roll") == (role != slow)
   }
+}
+
+// The rest of this file writes songs as a leader would, and reads the parts as a player would.
+
+table Sound | word: Str | printed: Str? {
+  c         | "C5"      | "C5"
+  d_flat    | "Db5"     | "C#5"
+  a_sharp   | "A#4"     | "Bb4"
+  rest      | "r"       | none
+  tie       | "~"       | none
+}
+
+type Ticks = Int where 1 <= it <= 100
+data Stretch { sound: Sound, ticks: Ticks, harmony: Harmony }
+
+// The bars of a song, and what they mean: the melody's notes, and the chord at each tick.
+data Draft { bars: Text = "", melody: List<(Int, Int, Text)> = [], harmony_at: List<Harmony> = [] }
+
+fn Draft.add(edit self, stretch: Stretch, bar_ticks: Int) {
+  start = @harmony_at.size
+  end = start + stretch.ticks
+  if stretch.sound.printed is some(name) { @melody.push((start, end, name)) }
+  if stretch.sound == :tie and edit @melody.last() is some(last) and last.1 == start {
+    last.1 = end
+  }
+
+  @harmony_at.grow_to(end, stretch.harmony)
+
+  var at = start
+  while at < end {
+    if at % bar_ticks == 0 { @bars.add("\n|") }
+    ticks = min(end - at, bar_ticks - at % bar_ticks)
+    word = if at == start { "[{stretch.harmony.label}] {stretch.sound.word}" } else { "~" }
+    @bars.add(" {word}:{ticks}/24")
+    at += ticks
+  }
+}
+
+fn draft_of(stretches: [Stretch], bar_ticks: Int) -> Draft {
+  var draft = Draft {}
+  for stretch in stretches { draft.add(stretch, bar_ticks) }
+  while draft.harmony_at.size % bar_ticks != 0 {
+    ticks = min(100, bar_ticks - draft.harmony_at.size % bar_ticks)
+    draft.add(Stretch { sound: :tie, ticks, harmony: stretches[0].harmony }, bar_ticks)
+  }
+
+  draft
+}
+
+// One count of a printed part. `roll` is how many ticks it says to roll for.
+data Told { at: Int, names: Text, roll: Int? = none }
+
+// Each list but `told` has an item for each bar.
+data Reading { told: List<Told> = [], chords: List<Text> = [], held: List<Text> = [] }
+
+fn ticks_in(beats: Str) -> Int {
+  (above, below) = beats.cut('/')
+  (some(numerator), some(denominator)) =
+    (above.to_int(), (below else "1").to_int()) else panic("{beats} isn't a number of beats")
+  24 * numerator / denominator
+}
+
+fn tick_of(counted: Str) -> Int {
+  plain = counted.replace("e", "+1/4").replace("&", "+1/2").replace("a", "+3/4")
+  (beat, fraction) = plain.cut('+')
+  ticks_in(beat) - 24 + ticks_in(fraction else "0")
+}
+
+fn read_part(sheet: Str, role: Role, bar_ticks: Int) -> Reading {
+  lines = sheet.split_text("\n\n").list()[1 + Int(role)].lines()
+  expect lines[0] == role.name.upper_ascii()
+  var reading = Reading {}
+  for bar, line in lines[1..] {
+    [number, chords, phrases] = line.split_text("  ").filter(each => not each.is_blank())
+      else panic("{line} doesn't have three columns")
+    expect number.trim() == "{bar + 1}"
+    reading.chords.push(chords.trim())
+    reading.held.push("")
+    for phrase in phrases.trim().split_text(", ") {
+      if phrase is "keep rolling" | "let ring" { reading.held[bar] = phrase }
+      (names, some(counts)) = phrase.cut_text(" on ") else continue
+      for word in counts.replace(" (roll ", "(").words() {
+        (counted, length) = word.trim_suffix(")").cut('(')
+        at = bar * bar_ticks + tick_of(counted)
+        reading.told.push(Told { at, names, roll: length.map(ticks_in) })
+      }
+    }
+  }
+
+  reading
+}
+
+test "the lead is told to play the melody as it was written, under its chords" (
+  stretches: [Stretch; 8],
+  beats: Beats,
+  speed: Speed,
+) {
+  draft = draft_of(stretches, 24 * beats)
+  song = sample(draft.bars, ["beats: {beats}", "lead player: {speed}"])
+  reading = read_part(write(song, arrange.arrange(song)), :lead, 24 * beats)
+  expect reading.told == draft.melody.map(((at, end, names)) => Told {
+    at,
+    names,
+    roll: if end - at >= 48 and speed >= 5 { end - at } else { none },
+  })
+
+  expect reading.chords.size * 24 * beats == draft.harmony_at.size
+  for bar, harmonies in draft.harmony_at.chunks(24 * beats).list() {
+    labels = harmonies.chunks_by(each => each).map(run => run[0].label).filter(each => each != "NC")
+    expect reading.chords[bar] == if labels.is_empty() { "NC" } else { labels.join(" ") }
+    expect reading.held[bar]
+      == match draft.melody.first_where(each => each.0 < 24 * beats * bar < each.1) {
+        some((at, end, _)) => if end - at >= 48 and speed >= 5 {
+          "keep rolling"
+        } else {
+          "let ring"
+        }
+        none => ""
+      }
+  }
+}
+
+test "the others are told what their recordings play, which fits the chords, pans and players" (
+  stretches: [Stretch; 6],
+  musicians: [Musician; 3],
+  beats: Beats,
+  tempo: Tempo,
+  style: Style,
+) {
+  roles: [Role; 3] = [:second, :cello, :bass]
+  pans = List.filled_by(3, at => pan_with_gaps(55 - 10 * at, musicians[at].missing))
+  var settings: List<Text> = ["beats: {beats}", "tempo: {tempo}", "strum: {style.name}"]
+  for at, role in roles {
+    settings += ["{role.name} pan: {pans[at]}", "{role.name} player: {musicians[at].speed}"]
+  }
+
+  draft = draft_of(stretches, 24 * beats)
+  song = sample(draft.bars, settings)
+  parts = arrange.arrange(song)
+  sheet = write(song, parts)
+  for at, role in roles {
+    told = read_part(sheet, role, 24 * beats).told
+    expect told == as_played(parts.part(role).strokes)
+    for index, each in told {
+      expect each.names.split('+').count() <= 2
+      for name in each.names.split('+') {
+        expect pans[at].words().has(name)
+        expect draft.harmony_at[each.at..each.at + (each.roll else 1)].all(
+          harmony => harmony.letters.words().has(name[..name.size - 1])
+        )
+      }
+
+      if index > 0 {
+        expect (each.at - told[index - 1].at) * 60 * musicians[at].speed >= 24 * tempo
+      }
+    }
+  }
+}
+
+// What someone who listened to these strokes would write down.
+fn as_played(strokes: [roll.Stroke]) -> List<Told> {
+  var told = List<Told>()
+  for stroke in strokes {
+    if stroke.is_repeat and edit told.last() is some(last) {
+      last.roll = stroke.end - last.at
+    } else {
+      (low, high) = (pitch.name(stroke.grip.low), pitch.name(stroke.grip.high))
+      told.push(Told { at: stroke.at, names: if low == high { low } else { "{low}+{high}" } })
+    }
+  }
+
+  told
 }
