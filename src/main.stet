@@ -27,6 +27,10 @@ const cannot_start: u8 = 2
 const output_lost: u8 = 3
 
 fn run(options: Options) {
+  // A refused song writes nothing.
+  claim never uses files except [io.read_text, save_recordings]
+  claim if fails Stop { code: 1, .. } { save_recordings never called }
+
   file = options.song.text()
   text = io.read_text(options.song.path()) catch e {
     fail Stop { code: cannot_start, message: "{e}" }
@@ -64,6 +68,9 @@ fn run(options: Options) {
 }
 
 fn save_recordings(recorder: Studio, options: Options) {
+  // Only `save_with` writes a file, and it replaces one whole or not at all.
+  claim never uses files except [io.make_folders, io.lock, io.is_same_file, io.save_with]
+
   folder = options.folder.path()
   io.make_folders(folder)
   _lock = io.lock("{folder}/")  // Two runs at once mustn't leave some files from each.

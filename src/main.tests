@@ -1,8 +1,9 @@
 // These tests run the real main on a simulated machine.
 import server/scenarios {
-  CommandResult, check_concurrent, read_file, read_file_bytes, run_command, write_file,
+  CommandResult, check_concurrent, main_host, read_file, read_file_bytes, run_command, write_file,
 }
-import ./samples { song_text }
+import ./samples { sample, song_text }
+import ./studio { Mix }
 
 fn with_song(text: Str, scene: fn()) {
   scenarios.run(main, autostart: false, files: [("song", text)], scene)
@@ -44,6 +45,42 @@ test "prints each part, and saves five different recordings" with scenarios {
   })
 }
 
+// Short, high notes are the quickest to record.
+const tiny_band: List<Text> = [
+  "tempo: 300", "beats: 1", "lead pan: E8 G8", "second pan: C8", "cello pan: G7", "bass pan: E7",
+]
+
+test "each file has the mix that it's named for" with scenarios {
+  song = sample("| [C] G8 |", tiny_band)
+  recorder = Studio(song, arrange.arrange(song))
+  with_song(song_text("| [C] G8 |", tiny_band), () => {
+    expect run_command("song out").exit_code == 0
+    for (name, mix) in [
+      ("band", Mix.band),
+      ("lead", :featuring(:lead)),
+      ("second", :featuring(:second)),
+      ("cello", :featuring(:cello)),
+      ("bass", :featuring(:bass)),
+    ] {
+      var expected = List<u8>()
+      recorder.record(mix, piece => expected.extend(piece))
+      expect read_file_bytes("out/{name}.wav") == expected
+    }
+  })
+}
+
+test "a full disk leaves the old recordings whole" with scenarios {
+  with_song(song_text("| [C] G8 |", tiny_band), () => {
+    names = ["band", "lead", "second", "cello", "bass"]
+    for name in names { write_file("out/{name}.wav", "the old {name}") }
+    main_host().edit_disk(disk => { disk.free_bytes = 20_000 })
+    result = run_command("song out")
+    expect result.exit_code == 3 and result.stdout == ""
+    expect result.stderr.starts_with("steelband: the recordings are incomplete: ")
+    for name in names { expect read_file("out/{name}.wav") == "the old {name}" }
+  })
+}
+
 test "advice goes to standard error, and isn't a failure" with scenarios {
   with_song(song_text("| [D] D5:4 |", ["cello pan: C3"]), () => {
     result = run_command("song out")
@@ -74,6 +111,13 @@ test "a missing song, and help" with scenarios {
     expect run_command("x out")
       == CommandResult { exit_code: 2, stderr: "steelband: \"x\": no such file or folder\n" }
     expect run_command("--help").stdout.contains("usage")
+  })
+}
+
+test "a wrong command is refused" with scenarios {
+  with_song(short_song, () => {
+    result = run_command(each("", "song", "song out extra", "song out --loud"))
+    expect result.exit_code == 2 and result.stdout == "" and read_file_bytes("out/band.wav") is none
   })
 }
 

@@ -24,6 +24,11 @@ expect_text out 'When the Saints Go Marching In'
 expect_text err 'bass: thinned'
 for name in band lead second cello bass; do test -s "saints/$name.wav"; done
 
+if [ -w /dev/full ]; then
+  expect_exit 3 sh -c '"$0" "$1" saints > /dev/full' "$PROGRAM" "$song"
+  expect_text err 'the printed parts are incomplete'
+fi
+
 expect_exit 2 "$PROGRAM" missing saints
 expect_text err 'no such file or folder'
 
