@@ -15,6 +15,16 @@ test "the band strums, and then rolls the last chord with the lead" {
   expect parts.part(each(Role.all)).strokes.count(stroke => stroke.at >= 144) == 12
 }
 
+test "the band holds once the last bar, the last chord and the last note have all begun" {
+  (bars, from) = each(
+    ("| [C] C5:4 | ~:4 |", 96),
+    ("| [G] D5:4 | ~ [C] ~:3 |", 120),
+    ("| [C] C5:4 | D5:3 C5 |", 168),
+  )
+  last = arrange(sample(bars)).part(each(Role.second, Role.cello, Role.bass)).notes.last()
+  expect last?.start == from and last?.end == 192
+}
+
 test "a beginner's part is thinned, and nobody else's" {
   parts = arrange(sample(two_bars, ["second player: beginner"]))
   expect starts(parts.second) == [12, 36, 60, 84, 108, 132, 144] and parts.second.dropped == 6

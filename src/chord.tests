@@ -9,6 +9,10 @@ fn spell(name: Str) -> Text {
   names.join(" ")
 }
 
+test "a chord has its own notes and its bass note, in every octave" (note: Pitch) {
+  expect parse("F/G")?.has(note) == (note % 12 is 0 | 5 | 7 | 9)
+}
+
 test "each kind of chord has the notes that a chord book gives it" {
   (name, notes) = each(
     ("C", "C E G"),
@@ -32,6 +36,7 @@ test "each kind of chord has the notes that a chord book gives it" {
     ("Bm7b5", "D F A B"),
     ("C#dim7", "C# E G Bb"),
     ("C7#5", "C E Ab Bb"),
+    ("Gaug7", "Eb F G B"),
     ("G7sus4", "C D F G"),
     ("Cadd9", "C D E G"),
     ("C9", "C D E G Bb"),
@@ -45,6 +50,38 @@ test "each kind of chord has the notes that a chord book gives it" {
     ("F/G", "C F G A"),
   )
   expect spell(name) == notes
+}
+
+// The voicings and the bass line go by a tone's place in this order.
+test "a chord's tones are its root, third, fifth and seventh, and then any others" {
+  (kinds, steps) = each(
+    ("maj", "0 4 7"),
+    ("m min", "0 3 7"),
+    ("dim", "0 3 6"),
+    ("aug +", "0 4 8"),
+    ("sus2", "0 2 7"),
+    ("sus sus4", "0 5 7"),
+    ("6", "0 4 7 9"),
+    ("m6", "0 3 7 9"),
+    ("7", "0 4 7 10"),
+    ("maj7 M7", "0 4 7 11"),
+    ("m7 min7", "0 3 7 10"),
+    ("mmaj7", "0 3 7 11"),
+    ("m7b5", "0 3 6 10"),
+    ("dim7", "0 3 6 9"),
+    ("7#5 aug7", "0 4 8 10"),
+    ("7sus4", "0 5 7 10"),
+    ("add9", "0 4 7 2"),
+    ("9", "0 4 7 10 2"),
+    ("maj9", "0 4 7 11 2"),
+    ("m9", "0 3 7 10 2"),
+    ("7b9", "0 4 7 10 1"),
+    ("7#9", "0 4 7 10 3"),
+    ("13", "0 4 7 10 9 2"),
+  )
+  for kind in kinds.words() {
+    expect parse("C{kind}")?.tones.map(tone => "{tone}").join(" ") == steps
+  }
 }
 
 test "the bass is the root, or the note after the slash" {

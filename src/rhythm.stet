@@ -52,6 +52,10 @@ pub fn Groove.hits(self, span: Span) -> List<Hit> {
   claim every hit in result { span.start <= hit.start and hit.end <= span.end }
   claim hits_in_order(result)
 
+  // Thinning drops a chord's first hit only for another chord's, or for the ending.
+  claim result[0].weight >= 4
+  claim every at in 1..result.size { result[at].weight < 4 or result[at].start == @ending }
+
   var hits = List<Hit>(), start = span.start
   while start < span.end {
     invariant every hit in hits { span.start <= hit.start and hit.end <= start }

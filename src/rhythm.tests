@@ -12,12 +12,27 @@ test "the calypso strum is off the beat, over three, three and two" {
   expect times(hits_of(Style.calypso.cello, 0, 48)) == [(0, 12), (18, 30), (36, 48)]
 }
 
+test "reggae has a chop on two and four, over the off-beats and a walking bass" {
+  expect times(hits_of(Style.reggae.second, 0, 96)) == [(24, 36), (72, 84)]
+  expect times(hits_of(Style.reggae.cello, 0, 96)) == [(12, 24), (36, 48), (60, 72), (84, 96)]
+  bass = hits_of(Style.reggae.bass, 0, 96)
+  expect times(bass) == [(0, 18), (18, 30), (36, 48), (48, 72), (72, 84), (84, 96)]
+  expect bass.map(hit => hit.degree) == [:root, :root, :fifth, :root, :third, :fifth]
+}
+
+test "a waltz has the bass on one, and strums on two and three" {
+  expect times(hits_of(Style.waltz.bass, 0, 72, beats: 3)) == [(0, 42)]
+  expect times(hits_of(each(Style.waltz.second, Style.waltz.cello), 0, 72, beats: 3))
+    == [(24, 36), (48, 60)]
+}
+
 test "a pattern starts again with each bar" {
   expect hits_of("x.......", 0, 144, beats: 3).map(hit => hit.start) == [0, 48, 72, 120]
 }
 
 test "a held chord is struck when it arrives, and in each bar" {
-  expect times(hits_of(Style.held.cello, 32, 200)) == [(32, 96), (96, 192), (192, 200)]
+  expect times(hits_of(each(Style.held.second, Style.held.cello, Style.held.bass), 32, 200))
+    == [(32, 96), (96, 192), (192, 200)]
 }
 
 test "the bass starts each chord on its root" {
@@ -27,6 +42,7 @@ test "the bass starts each chord on its root" {
 
 test "a chord that falls between strums is still played" {
   expect times(hits_of(Style.calypso.second, 0, 12)) == [(0, 12)]
+  expect times(hits_of("x.......", 6, 48)) == [(6, 30)]
 }
 
 test "the last chord is held, even from between two steps" {
@@ -35,4 +51,8 @@ test "the last chord is held, even from between two steps" {
 
 test "a chord's first hit has the most weight, and then the bar's, and then each beat's" {
   expect hits_of("xxxx", 18, 60, beats: 2).map(hit => hit.weight) == [4, 2, 0, 1, 0, 3, 0]
+}
+
+test "the held ending outweighs a chord's first hit" {
+  expect hits_of("x---", 0, 48, ending: 6).map(hit => hit.weight) == [4, 5]
 }

@@ -25,6 +25,12 @@ test "reads every setting and the bars" {
   expect song.tune.length == 144 and song.tune.melody.size == 4 and song.tune.spans.size == 2
 }
 
+test "a song is an untitled calypso in four, unless it says otherwise" {
+  plain = sample.replace("title:", "#").replace("beats:", "#").replace("strum:", "#")
+  song = parse(plain.replace("G5 |", "G5:2 |").replace("F5:3", "F5:4"))
+  expect song.title == "Untitled" and song.beats == 4 and song.style == :calypso
+}
+
 test "a file from Windows reads the same" {
   expect parse("\u{feff}" + sample.replace("\n", "\r\n")) == parse(sample)
 }
