@@ -26,3 +26,17 @@ test "each chord that a pan sits out is named once" {
   expect advise("| [F#] C5 [C] C5 [B] C5 [F#] C5 |", ["bass pan: C2 G2"])
     == ["bass: rests during F#, B, as the pan lacks the notes"]
 }
+
+test "each backing player's troubles are reported, down to one stroke" {
+  role = each(Role.second, Role.cello, Role.bass)
+  settings: List<Text> = ["strum: held", "{role.name} pan: C3 G3", "{role.name} player: 1"]
+  expect advise("| [C] C5 [G] C5 [F#] C5:2 |", settings) == [
+    "{role.name}: thinned by 1 stroke to suit the player",
+    "{role.name}: rests during F#, as the pan lacks the notes",
+  ]
+}
+
+test "a hurried bar is numbered in the song's own meter" {
+  expect advise("| C5:2 | C5:2 | C5:1/4 D5:7/4 |", ["beats: 2", "lead player: 4"])
+    == ["lead: the melody is kept, but is too fast for the player in bar 3; it fits at tempo 60"]
+}

@@ -25,6 +25,11 @@ test "the band holds once the last bar, the last chord and the last note have al
   expect last?.start == from and last?.end == 192
 }
 
+test "the rhythms and the ending go by the song's own bars" {
+  parts = arrange(sample("| [C] C5:3 | ~:3 | ~:3 |", ["beats: 3"]))
+  expect starts(parts.cello) == [0, 18, 36, 48, 66, 72, 90, 108, 120, 138, 144]
+}
+
 test "a beginner's part is thinned, and nobody else's" {
   parts = arrange(sample(two_bars, ["second player: beginner"]))
   expect starts(parts.second) == [12, 36, 60, 84, 108, 132, 144] and parts.second.dropped == 6

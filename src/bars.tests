@@ -27,6 +27,10 @@ test "a chord lasts until a different one" {
     == [(24, 120, "C"), (120, 144, "G7"), (168, 192, "G7")]
 }
 
+test "a new bass note makes a new chord" {
+  expect chords_of("| [C] C4:2 [C/E] C4:2 |") == [(0, 48, "C"), (48, 96, "C/E")]
+}
+
 test "any melody is read as it was written" (written: List<(Pitch, u8)>) {
   var line = "", expected = List<(Int, Int, Int)>()
   for bar, (struck, draw) in written {

@@ -87,6 +87,7 @@ test "a chord's tones are its root, third, fifth and seventh, and then any other
 test "the bass is the root, or the note after the slash" {
   expect parse("Dm")?.bass == 2
   expect parse("D/F#")?.bass == 6
+  expect parse("Abm/Cb")?.bass == 11 and parse("Cb")?.bass == 11
 }
 
 test "other words aren't chords" {

@@ -11,6 +11,13 @@ test "counts sixteenths and triplets" {
   expect [0, 6, 12, 18, 24, 32, 40, 51].map(count).join(" ") == "1 1e 1& 1a 2 2+1/3 2+2/3 3+1/8"
 }
 
+test "the heading has the song's settings, and no control characters" {
+  song = sample("| C5:3 |", ["title: A\u{1b}[2J", "tempo: 90", "beats: 3", "strum: waltz"])
+  lines = write(song, arrange.arrange(song)).lines().map(line => copy line)
+  expect lines[0].starts_with("A") and lines[0].ends_with("[2J") and not lines[0].has(0x1b)
+  expect lines[1] == "90 beats a minute, 3 in a bar, waltz strum"
+}
+
 test "shows rolls, rests and notes that are held over a bar line" {
   bars = "| r:4 | [C] C5 C5 E5:2 | [F] ~ [G7] Db5:3/2 r:3/2 |"
   expect lead_lines(bars, "advanced") == [

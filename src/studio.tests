@@ -84,6 +84,12 @@ test "the clicks stop after a song's first bar, and each bar's first is the high
   expect loudest(samples[88_200..110_250]) == 0.0 and loudest(samples[110_250..110_300]) > 0.05
 }
 
+test "a pickup between two clicks is on time" {
+  samples = recorded(sample("| r:1/2 A4:1/2 |", ["beats: 1"]), :band)
+  expect samples.size == 44_100 + 11_025
+  expect loudest(samples[27_000..33_076]) == 0.0 and loudest(samples[33_076..33_125]) > 0.05
+}
+
 test "a song of rests is silent after its clicks" {
   expect loudest(recorded(sample("| r | r |", ["beats: 1"]), :band)[44_100..]) == 0.0
 }

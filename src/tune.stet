@@ -31,6 +31,19 @@ pub type Sound = strike(Pitch) | tie | rest
 // Adds the next stretch of the melody, and the chord that's under it.
 pub fn Tune.add(edit self, sound: Sound, ticks: Int, chord: Chord?) {
   require ticks > 0
+  claim @length == old @length + ticks
+  claim if sound is :strike(struck) {
+    @melody == old @melody + [Note { start: old @length, end: @length, grip: Grip.single(struck) }]
+  }
+
+  claim if chord is some(given) {
+    @spans.last() is some(last)
+      and last.chord == given
+      and last.start <= old @length
+      and last.end == @length
+  } else {
+    @spans == old @spans
+  }
 
   start = @length
   end = start + ticks
