@@ -119,9 +119,6 @@ pub fn part(
   for at, span in spans {
     invariant every each in notes { at > 0 and each.end <= spans[at - 1].end }
     invariant every done in 0..at { has_hits(notes, spans[done], shapes[done], groove) }
-    invariant every each in notes {
-      any done, earlier in spans { is_in_rhythm(each, earlier, shapes[done], groove) }
-    }
 
     shape = shapes[at] else continue
     notes += groove.hits(span).map(hit => Note {

@@ -138,11 +138,7 @@ fn smoothest(options: [List<Voicing>]) -> List<Int> {
   plans = plan_all(options)
   first = plans[0].find_min_by(plan => plan.cost) else panic("the first chord has an option")
   var route: List<Int> = [first]
-  for at in 1..options.size {
-    invariant route.size == at and route[0] == first
-
-    route.push(plans[at - 1][route[at - 1]].next)
-  }
+  for at in 1..options.size { route.push(plans[at - 1][route[at - 1]].next) }
 
   // This route costs just what its first plan says, and no route costs less than its own does.
   proof plan_is_met(options, plans, route, 0)

@@ -137,30 +137,9 @@ pub fn play(notes: [Note], tempo: Tempo, speed: Speed) -> List<Stroke> {
   spec least = min_gap(tempo, speed)
   var strokes = List<Stroke>()
   for at, played in notes {
-    invariant if is_paced(notes, least) {
-      are_spaced(strokes, least)
-        and if strokes.last() is some(last) and at < notes.size {
-          last.at + least <= notes[at].start
-        }
-    }
-
-    invariant rolls_are_spaced(strokes, least)
+    // A roll always leaves time for the next note.
     invariant if strokes.last() is some(last) and last.is_repeat and at < notes.size {
       last.at + least <= notes[at].start
-    }
-
-    invariant every done in 0..at {
-      if calls_for_roll(notes[done], speed) { repeats(strokes, notes[done]) }
-    }
-
-    invariant every stroke in strokes {
-      any each in notes {
-        if stroke.is_repeat {
-          is_part_of(stroke, each) and calls_for_roll(each, speed)
-        } else {
-          opens(stroke, each)
-        }
-      }
     }
 
     strokes += strokes_of(played, gap)

@@ -61,14 +61,12 @@ pub fn Track.new(strokes: [Stroke], tempo: Tempo) -> Track {
 
   var track = Track { rings: [], tones: Map(), longest: 0 }, next_start = Map<Pitch, Int>()
   for at, stroke in reverse strokes {
-    invariant sounds_all(track.rings, strokes, at, tempo)
     invariant sounds_only(track.rings, strokes, tempo)
 
     start = sample_at(stroke.at, tempo)
     pitches = stroke.grip.pitches()
     for stick, pitch in pitches {
       invariant sounds_all(track.rings, strokes, at + 1, tempo)
-      invariant sounds_only(track.rings, strokes, tempo)
       invariant every done in 0..stick { sounds(track.rings, stroke, pitches[done], tempo) }
 
       length = track.tones.get_or_insert_by(pitch, () => tone.pan(pitch)).size

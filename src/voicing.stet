@@ -83,12 +83,8 @@ fn grips(pan: [Pitch], chord: Chord) -> List<Grip?> {
   var found = List<Grip?>()
   for row, low in notes {
     invariant every grip in found { grip is not none and is_allowed(grip, pan, chord) }
-    invariant every held: Grip {
-      if is_allowed(held, pan, chord) and notes[..row].has(held.low) { found.has(held) }
-    }
 
     for column, high in notes {
-      invariant every grip in found { grip is not none and is_allowed(grip, pan, chord) }
       invariant every held: Grip {
         if is_allowed(held, pan, chord)
             and (notes[..row].has(held.low) or held.low == low and notes[..column].has(held.high)) {
@@ -167,12 +163,9 @@ fn options(chord: Chord, second_pan: [Pitch], cello_pan: [Pitch]) -> List<Voicin
     }
 
     for column, cello in cello_grips {
-      invariant row == 0 and column == 0 or best.size > 0
       invariant if best.is_empty() { best_merit == (0, 0, false) }
-      invariant every each in best {
-        both_allowed(each, chord, second_pan, cello_pan) and merit(each, chord) == best_merit
-      }
 
+      // Each voicing that's been tried is either among the best, or of less merit than they are.
       invariant every seen: Voicing {
         if second_grips[..row].has(seen.second) and cello_grips.has(seen.cello)
             or seen.second == second and cello_grips[..column].has(seen.cello) {
