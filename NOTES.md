@@ -36,6 +36,7 @@
 - Two notes struck together count as one stroke. When two strokes are too close, the one that stays is
   the held ending, then the first of a chord, then the one on the stronger beat, and then the earlier.
   A stroke is dropped only for one that stays, so none could be put back.
+- Thinning comes after the rules above, so a slow player may miss a short chord, or the bass its root.
 - A note of two beats or more is rolled, in any part, at up to 12 strokes a second. That doesn't count
   as altering the melody. A player who can't make 5 strokes a second strikes it once and lets it ring.
 - A length has to be a whole number of 24ths of a beat.

@@ -65,16 +65,32 @@ These are proved for every song, from the song as it was read to the notes and t
 - The lead's notes are exactly the melody's. It's refused just when the lead pan lacks one of them.
 - Every accompanying note belongs to the current chord, and is written to end by the time that it does.
 - Nobody is given a note that their pan lacks, or more than two notes at once.
-- Every written note is struck when it starts, and a roll strikes only its own notes, within its own time.
-- No accompanying player has to strike faster than their speed, even in a roll. Nor does the lead, as
-  long as the melody itself is within their speed.
+- Every written note is struck when it starts. It's rolled just if it lasts two beats or more and its
+  player can make 5 strokes a second, and a roll strikes only its own notes, within its own time.
+- No accompanying player has to strike faster than their speed, even in a roll. Nor does the lead, except
+  from one note of the melody to the next.
+- Each inner pan plays one note of the chord, or two from a third to a sixth apart, and sits a chord out
+  only if it has none of its notes (a slash note aside). No other such voicing ranks higher, and of all
+  the ways through the song that rank as high, none moves less. The ranking itself (the third first,
+  and so on) is only tested.
+- Each accompanying part is its style's rhythm, less only the strokes that are too close, at that
+  player's own speed, to one that stays and ranks ahead of them. So a part that its player can manage
+  isn't thinned. The rhythms themselves, where the ending falls and the strokes' ranks are only tested.
+- The bass sits a chord out only if its pan has none of the chord's notes. What it plays for the root
+  is the lowest root (or slash note) on its pan, if there is one. Its other notes are of the chord, but
+  which ones is only tested.
 
-Two of the steps have proofs of their own. Of the voicings that it's offered, the search finds a route
-that no other beats for total movement. Thinning leaves a part alone if it's within the speed that it's
-given, and never empties one. That the arranger gives those steps the right input and uses their
-answers is only tested, as is the measure of movement.
+The proofs go a step further toward what the players are given, and stop there:
+- **The printed parts.** The list that's made for each bar has just the part's notes in that bar, in
+  order, and any that's held into it, and marks as rolled just those that are. Putting the lists into
+  words and onto the page is only tested, by reading back the printed parts of generated songs.
+- **The recordings.** Each player's track starts a sound for both sticks of every stroke, rolls
+  included, on the right note and sample, and for nothing else. The sounds themselves, their tuning and
+  fading, the clicks and the mix are only tested. Those tests listen for all four players and their
+  rolls in each of the five mixes, and a script finds each printed note of the sample song in its
+  player's recording.
+- **The files.** A refused song writes nothing, and a recording is only written by a call that replaces
+  a file whole. That each file has the right mix, and that two runs take turns, is only tested.
 
-Also only tested: reading the song file, which notes a chord's name means, which voicings are offered,
-the rhythms and the bass line (and so that the band plays at all), which notes are rolled, the printed
-parts, the advice and the sound. One script checks that each printed note of the sample song can be
-heard in its player's recording. That no sample clips is checked on every run.
+Also only tested: reading the song file, which notes a chord's name means, how a tie between voicings is
+settled, the exact speed and length of a roll, and the advice. That no sample clips is checked on every run.
