@@ -36,6 +36,20 @@ test "a beginner's part is thinned, and nobody else's" {
   expect parts.cello == arrange(sample(two_bars)).cello
 }
 
+test "a beginner plays the chord that starts a bar, and not the passing one just before it" {
+  role = each(Role.second, Role.cello, Role.bass)
+  settings: List<Text> = ["tempo: 126", "strum: held", "{role.name} player: beginner"]
+  song = sample("| [C] E5:7/2 [G7] D5:1/2 | [F] F5:4 | [C] C5:4 |", settings)
+  expect starts(arrange(song).part(role)) == [0, 96, 192]
+}
+
+test "a chord that falls between strums keeps the strength of its beat" {
+  // The waltz's bass has no stroke of its own in either of the short chords.
+  settings: List<Text> = ["tempo: 126", "beats: 3", "strum: waltz", "bass player: beginner"]
+  song = sample("| [C] E5:7/4 [D7] ~:1/4 [G] D5:1/2 [NC] ~:1/2 | [C] C5:3 |", settings)
+  expect starts(arrange(song).bass) == [0, 48, 72]
+}
+
 test "a player who is just fast enough keeps every stroke" {
   // The second's strum has sixteenth notes, which come at a fifteenth of the tempo in a second.
   speed = each(2..=20)
