@@ -1,7 +1,7 @@
 import ./pitch
 import ./rhythm { Style }
 import ./samples { Harmony, Musician, pan_with_gaps, sample }
-import ./song { Tempo }
+import ./song { Beats, Tempo }
 
 const two_bars = "| [C] E5 G5 C5:2 | [G7] D5 B4 [C] C5:2 |"
 
@@ -123,4 +123,61 @@ test "good players on full pans play in every chord" (style: Style, first: Harmo
     sample("| [{first.label}] C5:1/2 [Eb] D5 [Am] E5:5/2 | [E7] E5:4 |", ["strum: {style.name}"])
   notes = arrange(song).part(each(Role.second, Role.cello, Role.bass)).notes
   expect song.tune.spans.all(span => notes.any(played => span.start <= played.start < span.end))
+}
+
+// Chords this short often come too fast for a player this slow.
+type Ticks = Int where 1 <= it <= 30
+type SlowSpeed = Int where 1 <= it <= 5
+
+// Returns bars in which the chord changes after each of these lengths, and the ticks at which the
+// chords start. The melody rests, and the last chord fills its bar.
+fn changing_chords(lengths: [Ticks], bar_ticks: Int) -> (Text, List<Int>) {
+  var changes: List<Int> = [0], bars = ""
+  for index, ticks in lengths { changes.push(changes[index] + ticks) }
+  for tick in 0..(changes[lengths.size] + 1).round_up(bar_ticks) {
+    if tick % bar_ticks == 0 { bars.add("| ") }
+    if changes.find(tick) is some(index) {
+      bars.add(if index % 2 == 0 { "[C] " } else { "[G] " })
+    }
+
+    bars.add("r:1/24 ")
+  }
+
+  (bars, changes)
+}
+
+// This is the order in NOTES.md, worked out from the song's text and not from the notes' weights.
+test "a slow player keeps the ending, then new chords, then strong beats" (
+  lengths: [Ticks; 12],
+  beats: Beats,
+  tempo: Tempo,
+  speed: SlowSpeed,
+  style: Style,
+) {
+  (bars, changes) = changing_chords(lengths, 24 * beats)
+  groove: List<Text> = ["beats: {beats}", "strum: {style.name}"]
+  roles: [Role; 3] = [:second, :cello, :bass]
+  unhurried = arrange(sample(bars, groove + ["tempo: 20"]))
+  players = roles.map(role => "{role.name} player: {speed}")
+  hurried = arrange(sample(bars, groove + players + ["tempo: {tempo}"]))
+  for role in roles {
+    expect unhurried.part(role).dropped == 0
+    all = starts(unhurried.part(role))
+    firsts = changes.filter_map(change => all.filter(at => at >= change).min())
+    weakest_first = all.sorted_by(
+      at => (
+        at == changes[lengths.size],
+        firsts.has(at),
+        [at % (24 * beats) == 0, at % 24 == 0, at % 12 == 0],
+        -at,
+      )
+    )
+
+    var kept = List<Int>()
+    for at in reverse weakest_first {
+      if kept.all(other => (other - at).abs() * 60 * speed >= 24 * tempo) { kept.push(at) }
+    }
+
+    expect starts(hurried.part(role)) == kept.sorted()
+  }
 }
