@@ -35,6 +35,8 @@
   note have all begun.
 - Two notes struck together count as one stroke. When two strokes are too close, the one that stays is
   the held ending, then the first of a chord, then the one on the stronger beat, and then the earlier.
+  So of two chords' first strokes, the one on the stronger beat stays. A bar's first beat is the
+  strongest, then any other beat, and then an `&`.
   A stroke is dropped only for one that stays, so none could be put back.
 - Thinning comes after the rules above, so a slow player may miss a short chord, or the bass its root.
 - A note of two beats or more is rolled, in any part, at up to 12 strokes a second. That doesn't count

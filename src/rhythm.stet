@@ -37,11 +37,13 @@ fn Groove.step(self, at: Int) -> Step {
   }
 }
 
-// The first hit of a chord matters most, since it's the one that announces the change.
+// A beat's strength is from 0 to 3. A chord's first hit gets more than that on top, since it's the
+// one that announces the change, and the held ending outweighs the two together.
 const opening_weight = 4
+const ending_weight = 2 * opening_weight
 
 fn Groove.weight(self, at: Int) -> Int {
-  if at == @ending { return opening_weight + 1 }
+  if at == @ending { return ending_weight }
   [@bar_ticks, ticks_per_beat, ticks_per_beat / 2].count(length => at % length == 0)
 }
 
@@ -80,7 +82,7 @@ pub fn Groove.hits(self, span: Span) -> List<Hit> {
     hits.push(Hit { start: span.start, end, degree: :root, weight: 0 })
   }
 
-  hits[0] = Hit { ..hits[0], degree: :root, weight: max(hits[0].weight, opening_weight) }
+  hits[0] = Hit { ..hits[0], degree: :root, weight: opening_weight + @weight(hits[0].start) }
   hits
 }
 

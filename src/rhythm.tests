@@ -54,5 +54,5 @@ test "a chord's first hit has the most weight, and then the bar's, and then each
 }
 
 test "the held ending outweighs a chord's first hit" {
-  expect hits_of("x---", 0, 48, ending: 6).map(hit => hit.weight) == [4, 5]
+  expect hits_of("x---", 0, 48, ending: 6).map(hit => hit.weight) == [7, 8]
 }
