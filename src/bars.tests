@@ -46,6 +46,7 @@ test "a mistake in a bar is explained" {
   (line, message) = each(
     ("| C4:4 | C4:3 |", "the beats in bar 2 add up to 3, not 4"),
     ("| C4:4 C4:1/2 |", "the beats in bar 1 add up to 9/2, not 4"),
+    ("| C4:4 |      | D4:4 |", "the beats in bar 2 add up to 0, not 4"),
     ("| H4:4 |", "H4:4 isn't a note such as C4, F#5 or Bb3"),
     ("| [Cx] C4:4 |", "[Cx] isn't a chord that I know, such as [C], [F#m7] or [G/B]"),
     ("| [C C4:4 |", "[C isn't a chord that I know, such as [C], [F#m7] or [G/B]"),
