@@ -42,6 +42,25 @@ test "any melody is read as it was written" (written: List<(Pitch, u8)>) {
   expect melody_of(line) == expected
 }
 
+type Quarters = Int where 0 <= it <= 5
+data WrittenBar { quarters: Quarters, ends_double: Bool }
+
+test "each bar that's written is kept in its place, or else refused for not being full" (
+  written: List<WrittenBar>,
+) {
+  var line = "|"
+  for bar in written {
+    line.add(" " + "C4 ".repeat(bar.quarters) + if bar.ends_double { "||" } else { "|" })
+  }
+
+  if written.find_where(bar => bar.quarters != 4) is some(at) {
+    message = "the beats in bar {at + 1} add up to {written[at].quarters}, not 4"
+    expect read_tune(line) fails BadLine { message }
+  } else {
+    expect read_tune(line).length == 96 * written.size
+  }
+}
+
 test "a mistake in a bar is explained" {
   (line, message) = each(
     ("| C4:4 | C4:3 |", "the beats in bar 2 add up to 3, not 4"),
