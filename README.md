@@ -40,7 +40,8 @@ bass player: 3
 | `… pan` | The notes that the pan has, from C0 to B8. C4 is middle C, and `C4-G4` is every semitone from one to the other. |
 | `… player` | The most strokes that they can make in a second, from 1 to 30, or `beginner` (4), `intermediate` (7) or `advanced` (12). |
 
-A line of bars starts with `|`. Every bar has to be full, so put a rest before a pickup.
+A line of bars starts with `|`. Every bar has to be full, so put a rest before a pickup, and in a silent
+bar. `||` is the same as `|`.
 - `F#4` or `Bb4` is a note of one beat. Add a length for any other, as in `C5:2`, `C5:3/2` or `C5:1/3`.
 - `r` is a rest, and `~` holds the last note on, over a bar line or a change of chord. They take lengths too.
 - `[G7]` is the chord from there on, `[C/E]` names its bass note, and `[NC]` stops the accompaniment.

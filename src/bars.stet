@@ -12,8 +12,9 @@ pub type BarReader { bar_ticks: Int, chord: Chord? = none, pub readonly tune: Tu
 pub fn BarReader.new(beats: Int) -> BarReader { BarReader { bar_ticks: beats * ticks_per_beat } }
 
 pub fn BarReader.read_line(edit self, line: Str) {
-  for bar in line.split('|') {
-    if not bar.is_blank() { @read_bar(bar) }
+  for bar in line.trim().split('|') {
+    // There's nothing at all inside a double bar line, but spaces are a bar that was left blank.
+    if not bar.is_empty() { @read_bar(bar) }
   }
 }
 
