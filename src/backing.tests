@@ -18,6 +18,12 @@ test "the bass plays the root, and the nearest third and fifth" {
   expect bass_line("[C] r:4 | [Gm] r:4", "C2-F3") == "C2 G2 C2 E2 G2 G2 D2 G2 Bb2 D2"
 }
 
+test "the bass plays the chord's own third and fifth, even when they're altered" {
+  (name, line) =
+    each(("Cdim", "C2 F#2 C2 Eb2 F#2"), ("Caug", "C2 Ab2 C2 E2 Ab2"), ("Csus4", "C2 G2 C2 F2 G2"))
+  expect bass_line("[{name}] r:4", "C2-F3") == line
+}
+
 test "a slash chord puts its own note in the bass" {
   expect bass_line("[C/E] r:2 [F/G] r:2", "C2-F3") == "E2 G2 G2 A2 C3"
 }

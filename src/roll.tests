@@ -25,3 +25,14 @@ test "at any tempo, a player who can roll does" (tempo: Tempo, speed: Speed) {
   strokes = play([Note { start: 0, end: 48, grip: Grip.single(60) }], tempo, speed)
   expect (strokes.size > 1) == (speed >= 5)
 }
+
+test "at any tempo, a roll is as near to its player's speed as it can be, up to twelve a second" (
+  tempo: Tempo,
+  speed: Speed,
+) {
+  strokes = play([Note { start: 0, end: 96, grip: Grip.single(60) }], tempo, speed)
+  for at in 1..strokes.size {
+    ticks = strokes[at].at - strokes[at - 1].at
+    expect (ticks - 1) * 60 * min(speed, 12) < 24 * tempo <= ticks * 60 * min(speed, 12)
+  }
+}

@@ -13,7 +13,7 @@ fn recorded(song: Song, mix: Mix) -> List<F64> {
 }
 
 test "clicks count a bar and the rest before a pickup, and then the tune is on time" {
-  samples = recorded(sample("| r A4 |", ["beats: 2"]), :band)
+  samples = recorded(sample("| r A4 |", ["beats: 2"]), each(all_mixes()))
   expect samples.size == 2 * 44_100 + 11_025
   for beat in samples[..66_150].chunks(22_050) {
     expect loudest(beat[..1000]) > 0.1 and loudest(beat[4000..]) == 0.0
