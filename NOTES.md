@@ -6,6 +6,19 @@
   and the leader is told which bars are too fast, and what tempo would do.
 - **What if the lead pan lacks a note of the melody?** Moving or dropping the note would alter the
   melody, so the song is refused, and the missing notes are named.
+- **May a slow player miss a long chord?** Of two chords that come too close, the one on the stronger
+  beat is played, however short it is. With a `held` strum at tempo 126, a beginner given
+  `[Csus4] F5:1/2 [C] E5:7/2` strikes Csus4 and never C, and the leader is only told that a stroke was
+  thinned. The longer chord could win instead, or be struck late.
+- **Should movement count across a chord that a pan sits out?** It doesn't, so the pan may come back
+  with a leap. In `C Ab7 F# G`, a cello with only naturals goes from C4 to D3+B3, when it has B3+D4.
+- **Should "long" and "rapid" go by the clock?** A roll's strokes fall on 24ths of a beat, so it can be
+  well under its player's speed: 8 a second for an advanced player at tempo 61, and 4 for an
+  intermediate at 20. A note of a beat and a half isn't rolled, though at tempo 40 it lasts over 2 seconds.
+- **Should the parts show how long each note lasts?** They do only for a roll, and mark a note that's
+  held over a bar line. So a beginner's `C5:4` and `C5 r:3` are printed the same.
+- **What should a waltz or reggae do with one beat in a bar?** The second's strum starts on beat 2, and
+  so does the cello's in a waltz. They strike each chord just once, however many bars it lasts.
 
 ## Rules that must always hold
 1. The lead plays my melody as I wrote it: the same notes, at the same times, for as long.
@@ -38,10 +51,13 @@
   So of two chords' first strokes, the one on the stronger beat stays. A bar's first beat is the
   strongest, then any other beat, and then an `&`.
   A stroke is dropped only for one that stays, so none could be put back.
-- Thinning comes after the rules above, so a slow player may miss a short chord, or the bass its root.
+- Thinning comes after the rules above, so a slow player may miss a whole chord, or the bass its root.
 - A note of two beats or more is rolled, in any part, at up to 12 strokes a second. That doesn't count
   as altering the melody. A player who can't make 5 strokes a second strikes it once and lets it ring.
 - A length has to be a whole number of 24ths of a beat.
+- A `~` after a rest, or at the start of the song, is a rest.
+- A setting applies to the whole song, even if it's written between two lines of bars.
+- A part shows `NC` only for a bar that has no chord at all.
 - Parts name notes as pans are usually labeled (C# Eb F# Ab Bb), however the song spelled them.
 - In a recording, a note fades for a quarter of a second after its written end. If the first bar starts
   with a rest, the clicks go on through that bar until somebody enters.

@@ -70,13 +70,15 @@ These are proved for every song, from the song as it was read to the notes and t
   player can make 5 strokes a second, and a roll strikes only its own notes, within its own time.
 - No accompanying player has to strike faster than their speed, even in a roll. Nor does the lead, except
   from one note of the melody to the next.
-- Each inner pan plays one note of the chord, or two from a third to a sixth apart, and sits a chord out
-  only if it has none of its notes (a slash note aside). No other such voicing ranks higher, and of all
-  the ways through the song that rank as high, none moves less. The ranking itself (the third first,
-  and so on) is only tested.
 - Each accompanying part is its style's rhythm, less only the strokes that are too close, at that
   player's own speed, to one that stays and ranks ahead of them. So a part that its player can manage
   isn't thinned. The rhythms themselves, where the ending falls and the strokes' ranks are only tested.
+
+These are proved of the parts before they're thinned. Thinning can still cost a slow player a whole chord.
+- Each inner pan plays one note of the chord, or two from a third to a sixth apart, and sits a chord out
+  only if it has none of its notes (a slash note aside). No other such voicing ranks higher, and of all
+  the ways through the song that rank as high, none moves less. A move across a chord that the pan sits
+  out isn't counted. The ranking itself (the third first, and so on) is only tested.
 - The bass sits a chord out only if its pan has none of the chord's notes. What it plays for the root
   is the lowest root (or slash note) on its pan, if there is one. Its other notes are of the chord, but
   which ones is only tested.
