@@ -18,8 +18,11 @@ const usual_settings: List<Text> = [
 // The text of a song with these bars, for a band of good players on full pans. `settings` add to
 // the usual ones, or replace them.
 pub fn song_text(bars: Str, settings: [Text] = []) -> Text {
-  kept = usual_settings.filter(usual => not settings.any(own => own.cut(':').0 == usual.cut(':').0))
-  (kept + settings).join("\n") + "\n{bars}\n"
+  overridden(usual_settings, settings).join("\n") + "\n{bars}\n"
+}
+
+pub fn overridden(usual: [Text], settings: [Text]) -> List<Text> {
+  usual.filter(line => not settings.any(own => own.cut(':').0 == line.cut(':').0)) + settings
 }
 
 pub fn sample(bars: Str, settings: [Text] = []) -> Song {
