@@ -1,8 +1,13 @@
 // What slow players are given, from the song's text to their parts.
 import ./arrange
-import ./samples { sample }
+import ./band { Role }
+import ./note { Note }
+import ./pace
+import ./rhythm { Style }
+import ./samples { Harmony, pan_with_gaps, sample }
 import ./sheet
-import ./song { Song }
+import ./song { Song, Tempo }
+import ./tune { Span }
 
 const beginners: List<Text> = [
   "tempo: 126",
@@ -87,4 +92,98 @@ test "a waltz's bass strikes a chord late too" {
        3  C          C2 on 1
 
     """
+}
+
+// The rest of this file draws songs with both passing chords and long ones, on and off the beat.
+
+table Length  | ticks: Int {
+  tick        | 1
+  sixteenth   | 6
+  triplet     | 8
+  eighth      | 12
+  beat        | 24
+  dotted_beat | 36
+  long        | 84
+  very_long   | 204
+}
+
+type ShortBar = Int where 1 <= it <= 5
+type SlowSpeed = Int where 1 <= it <= 6
+data Change { harmony: Harmony, length: Length }
+
+data Rehearsal {
+  changes: [Change; 10],
+  beats: ShortBar,
+  tempo: Tempo,
+  style: Style,
+  speed: SlowSpeed,
+  missing: u16,
+}
+
+const backing_roles: [Role; 3] = [:second, :cello, :bass]
+
+// The melody rests, and the last chord fills its bar.
+fn Rehearsal.bars(self) -> Text {
+  bar_ticks = 24 * @beats
+  var bars = "", at = 0
+  for change in @changes {
+    end = at + change.length.ticks
+    while at < end {
+      if at % bar_ticks == 0 { bars.add("| ") }
+      ticks = min(end - at, bar_ticks - at % bar_ticks)
+      bars.add("[{change.harmony.label}] r:{ticks}/24 ")
+      at += ticks
+    }
+  }
+
+  if at % bar_ticks != 0 { bars.add("r:{bar_ticks - at % bar_ticks}/24") }
+  bars
+}
+
+fn Rehearsal.song(self, tempo: Tempo, speed: Int) -> Song {
+  var settings: List<Text> = ["beats: {@beats}", "tempo: {tempo}", "strum: {@style.name}"]
+  for at, role in backing_roles {
+    settings.push("{role.name} pan: {pan_with_gaps(55 - 10 * at, @missing)}")
+    settings.push("{role.name} player: {speed}")
+  }
+
+  sample(@bars(), settings)
+}
+
+fn Rehearsal.has_time(self, at: Int, notes: [Note]) -> Bool {
+  notes.all(other => (other.start - at).abs() * 60 * @speed >= 24 * @tempo)
+}
+
+fn during(notes: [Note], span: Span) -> List<Note> {
+  notes.filter(each => span.start <= each.start < span.end)
+}
+
+// A plain model of the rules in NOTES.md, which tries every tick.
+fn Rehearsal.expected(self, full: [Note], spans: [Span]) -> List<Note> {
+  stayed = pace.thin(full, pace.min_gap(@tempo, @speed))
+  var notes = copy stayed
+  for span in spans {
+    first = during(full, span).first() else continue
+    if stayed.has(first) { continue }
+    before = during(stayed, span).first()?.start else span.end
+    for at in first.start + 1..before {
+      if at % 12 == 0 and @has_time(at, notes) {
+        notes.push(Note { ..first, start: at, end: before })
+        break
+      }
+    }
+  }
+
+  notes.sorted_by(each => each.start)
+}
+
+test "a slow player makes up for whatever they have time to" (rehearsal: Rehearsal) {
+  song = rehearsal.song(rehearsal.tempo, rehearsal.speed)
+  hurried = arrange.arrange(song)
+  unhurried = arrange.arrange(rehearsal.song(20, 12))
+  for role in backing_roles {
+    expect unhurried.part(role).dropped == 0
+    full = unhurried.part(role).notes
+    expect hurried.part(role).notes == rehearsal.expected(full, song.tune.spans)
+  }
 }
