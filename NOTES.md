@@ -6,10 +6,6 @@
   and the leader is told which bars are too fast, and what tempo would do.
 - **What if the lead pan lacks a note of the melody?** Moving or dropping the note would alter the
   melody, so the song is refused, and the missing notes are named.
-- **May a slow player miss a long chord?** Of two chords that come too close, the one on the stronger
-  beat is played, however short it is. With a `held` strum at tempo 126, a beginner given
-  `[Csus4] F5:1/2 [C] E5:7/2` strikes Csus4 and never C, and the leader is only told that a stroke was
-  thinned. The longer chord could win instead, or be struck late.
 - **Should movement count across a chord that a pan sits out?** It doesn't, so the pan may come back
   with a leap. In `C Ab7 F# G`, a cello with only naturals goes from C4 to D3+B3, when it has B3+D4.
 - **Should "long" and "rapid" go by the clock?** A roll's strokes fall on 24ths of a beat, so it can be
@@ -51,7 +47,14 @@
   So of two chords' first strokes, the one on the stronger beat stays. A bar's first beat is the
   strongest, then any other beat, and then an `&`.
   A stroke is dropped only for one that stays, so none could be put back.
-- Thinning comes after the rules above, so a slow player may miss a whole chord, or the bass its root.
+- When a chord's first stroke is thinned out, it's struck late, on the same notes. It goes on the
+  earliest later beat or `&` that's inside the chord, is before any stroke of that chord which stayed,
+  and isn't too close to the player's strokes on either side. It lasts until their next stroke or the
+  chord's end, whichever is first. If there's no such place, it stays out.
+- Which strokes survive thinning is decided first, and none of those moves or goes. Late strokes are
+  then placed from the start of the song, so one can leave no room for the next chord's.
+- Thinning comes after the voicing and the bass line are chosen, so a slow player may miss a whole
+  chord, or the bass its root.
 - A note of two beats or more is rolled, in any part, at up to 12 strokes a second. That doesn't count
   as altering the melody. A player who can't make 5 strokes a second strikes it once and lets it ring.
 - A length has to be a whole number of 24ths of a beat.

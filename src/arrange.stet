@@ -1,6 +1,7 @@
 // Makes the band's four parts from a song.
 import ./backing { Shape, accompanies }
 import ./band { Role }
+import ./mend
 import ./movement { Voicing }
 import ./note { Note, in_order }
 import ./pace { is_paced, min_gap }
@@ -13,7 +14,7 @@ import ./voicing { is_smoothest }
 pub data Part {
   notes: List<Note>,         // what's printed
   strokes: List<Stroke>,     // what's recorded
-  dropped: Int = 0,          // how many notes were thinned out
+  dropped: Int = 0,          // how many notes were thinned out, and not struck late
   sat_out: List<Text> = [],  // the chords for which the pan has nothing to play
 }
 
@@ -157,7 +158,8 @@ fn backing_part(song: Song, role: Role, pattern: Str, shapes: [Shape?]) -> Part 
 
   player = song.player(role)
   full = backing.part(song.tune.spans, shapes, groove(song, pattern), proof_only(player.pan))
-  notes = pace.thin(full, min_gap(song.tempo, player.speed))
+  gap = min_gap(song.tempo, player.speed)
+  notes = mend.strike_late(pace.thin(full, gap), full, song.tune.spans, gap)
   var sat_out = List<Text>()
   for at, span in song.tune.spans {
     if shapes[at] is none { sat_out.push_unique(span.chord.name) }

@@ -178,6 +178,7 @@ test "a slow player keeps the ending, then new chords, then strong beats" (
       if kept.all(other => (other - at).abs() * 60 * speed >= 24 * tempo) { kept.push(at) }
     }
 
-    expect starts(hurried.part(role)) == kept.sorted()
+    // Any others are late strokes, which slow_players.tests checks.
+    expect starts(hurried.part(role)).filter(at => all.has(at)) == kept.sorted()
   }
 }
