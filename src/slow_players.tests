@@ -94,6 +94,77 @@ test "a waltz's bass strikes a chord late too" {
     """
 }
 
+test "a chord that comes in just before the bar line rings on" {
+  song = for_beginners("| [C] E5:7/2 [F] F5:1/2 | ~:4 | [C] C5:4 |")
+  expect accompaniment(song) == """
+    SECOND
+       1  C F  C4+G4 on 1, C4+A4 on 4&
+       2  F    let ring
+       3  C    C4+G4 on 1
+
+    CELLO
+       1  C F  E3+C4 on 1, F3+C4 on 4&
+       2  F    let ring
+       3  C    E3+C4 on 1
+
+    BASS
+       1  C F  C2 on 1, F2 on 4&
+       2  F    let ring
+       3  C    C2 on 1
+
+    """
+}
+
+test "a calypso's strokes are tied too, but only to the same notes" {
+  song = for_beginners("| [C] E5:7/2 [F] F5:1/2 | ~:4 | [C] C5:4 |", ["strum: calypso"])
+  expect accompaniment(song) == """
+    SECOND
+       1  C F  C4+G4 on 1& 2& 3&, C4+A4 on 4&
+       2  F    C4+A4 on 1& 2& 3&
+       3  C    C4+G4 on 1
+
+    CELLO
+       1  C F  E3+C4 on 1 1a 3 3a, F3+C4 on 4&
+       2  F    let ring, F3+C4 on 1a 3 3a
+       3  C    E3+C4 on 1
+
+    BASS
+       1  C F  C2 on 1, G2 on 2, C2 on 3, E2 on 3a, F2 on 4&
+       2  F    let ring, C2 on 2, F2 on 3, A2 on 3a
+       3  C    C2 on 1
+
+    """
+}
+
+test "late and tied notes are rolled like any others of their length" {
+  song = for_beginners("| [Csus4] F5:1/2 [C] E5:7/2 | ~:7/2 [F] F5:1/2 | ~:4 | [C] C5:4 |", [
+    "tempo: 160",
+    "second player: advanced",
+    "cello player: 5",
+    "bass player: 2",
+  ])
+  expect accompaniment(song) == """
+    SECOND
+       1  Csus4 C  C4+G4 on 1 1& (roll 7/2)
+       2  C F      C4+G4 on 1 (roll 7/2), C4+A4 on 4&
+       3  F        C4+A4 on 1 (roll 4)
+       4  C        C4+G4 on 1 (roll 4)
+
+    CELLO
+       1  Csus4 C  F3+C4 on 1, E3+C4 on 2 (roll 3)
+       2  C F      E3+C4 on 1 (roll 7/2), F3+C4 on 4& (roll 9/2)
+       3  F        keep rolling
+       4  C        E3+C4 on 1 (roll 4)
+
+    BASS
+       1  Csus4 C  C2 on 1 2&
+       2  C F      C2 on 1, F2 on 4&
+       3  F        let ring
+       4  C        C2 on 1
+
+    """
+}
+
 // The rest of this file draws songs with both passing chords and long ones, on and off the beat.
 
 table Length  | ticks: Int {

@@ -58,6 +58,16 @@ test "in every recording a roll keeps its note sounding, while a beginner's dies
   }
 }
 
+test "a beginner's chord that comes in just before the bar line is still heard after it" {
+  role = each(Role.second, Role.cello, Role.bass)
+  settings: List<Text> = ["beats: 2", "tempo: 126", "strum: held", "{role.name} player: beginner"]
+  song = sample("| r:3/2 [C] r:1/2 | r:2 | [NC] r:2 |", one_note_pans + settings)
+
+  // A beat is 21,000 samples, and this is the second beat of bar 2.
+  samples = recorded(song, :featuring(role))[105_000..126_000]
+  expect strength(samples, hertz[Int(role)]) > 0.01
+}
+
 test "a recording is the four parts' strokes, from the first entry to the last note's fading" {
   // The band comes in before the tune, and at this tempo a tick is 375 samples.
   song = sample("| r [C] r E5:1/2 G5:1/2 | [G7] D5:3 |", ["beats: 3", "tempo: 294"])
