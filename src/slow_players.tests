@@ -245,7 +245,19 @@ fn Rehearsal.expected(self, full: [Note], spans: [Span]) -> List<Note> {
     }
   }
 
-  notes.sorted_by(each => each.start)
+  notes.sort_by(each => each.start)
+  for span in spans {
+    for dropped in during(full, span).filter(each => not stayed.has(each)) {
+      if edit notes.last_where(each => each.start < dropped.start) is some(last)
+          and last.start >= span.start
+          and last.grip == dropped.grip
+          and last.end == dropped.start {
+        last.end = dropped.end
+      }
+    }
+  }
+
+  notes
 }
 
 test "a slow player makes up for whatever they have time to" (rehearsal: Rehearsal) {
