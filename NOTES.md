@@ -51,6 +51,11 @@
   earliest later beat or `&` that's inside the chord, is before any stroke of that chord which stayed,
   and isn't too close to the player's strokes on either side. It lasts until their next stroke or the
   chord's end, whichever is first. If there's no such place, it stays out.
+- When a stroke stays thinned out, and the player's note before it is in the same chord, has the same
+  pitches and lasts right up to it, the two are tied: that note goes on to where the dropped one would
+  have ended. Several in a row can be tied on. A chord that's spelled another way is a new chord.
+- A late or tied note is printed, rolled and recorded like any other of its length. "Thinned by N
+  strokes" counts a tied stroke, but not a late one.
 - Which strokes survive thinning is decided first, and none of those moves or goes. Late strokes are
   then placed from the start of the song, so one can leave no room for the next chord's.
 - Thinning comes after the voicing and the bass line are chosen, so a slow player may miss a whole

@@ -27,6 +27,12 @@ test "a stroke that's struck late isn't counted as thinned" {
   expect advise("| [Csus4] F5:1/2 [C] E5:7/2 | [G7] D5:4 | [C] C5:4 |", settings).is_empty()
 }
 
+test "a stroke that's tied is counted as thinned" {
+  settings: List<Text> = ["tempo: 126", "strum: held", "cello player: beginner"]
+  expect advise("| [C] E5:7/2 [F] F5:1/2 | ~:4 | [C] C5:4 |", settings)
+    == ["cello: thinned by 1 stroke to suit the player"]
+}
+
 test "each chord that a pan sits out is named once" {
   expect advise("| [F#] C5 [C] C5 [B] C5 [F#] C5 |", ["bass pan: C2 G2"])
     == ["bass: rests during F#, B, as the pan lacks the notes"]

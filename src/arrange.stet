@@ -157,11 +157,13 @@ fn backing_part(song: Song, role: Role, pattern: Str, shapes: [Shape?]) -> Part 
   claim is_fitted(result, song, role, pattern, shapes)
 
   player = song.player(role)
-  full = backing.part(song.tune.spans, shapes, groove(song, pattern), proof_only(player.pan))
+  spans = song.tune.spans
+  full = backing.part(spans, shapes, groove(song, pattern), proof_only(player.pan))
   gap = min_gap(song.tempo, player.speed)
-  notes = mend.strike_late(pace.thin(full, gap), full, song.tune.spans, gap)
+  tied = mend.tie_on(pace.thin(full, gap), full, spans)
+  notes = mend.strike_late(tied, full, spans, gap)
   var sat_out = List<Text>()
-  for at, span in song.tune.spans {
+  for at, span in spans {
     if shapes[at] is none { sat_out.push_unique(span.chord.name) }
   }
 

@@ -14,8 +14,29 @@ fn count_before(notes: [Note], tick: Int) -> Int {
   notes.partition_point(each => each.start < tick)
 }
 
-// Adds a late stroke to each chord whose first was thinned out, if there's a place for one. `full`
-// is the part before it was thinned.
+// Lets each note that stayed go on through the dropped ones that would only have repeated it.
+// `full` is the part before it was thinned.
+pub fn tie_on(kept: [Note], full: [Note], spans: [Span]) -> List<Note> {
+  List.filled_by(kept.size, at => {
+    played = kept[at]
+    var limit = spans[spans.partition_point(span => span.end <= played.start)].end
+    if kept.get(at + 1) is some(next) { limit = min(limit, next.start) }
+    Note { ..played, end: tied_end(played, full, limit) }
+  })
+}
+
+fn tied_end(played: Note, full: [Note], limit: Int) -> Int {
+  var end = played.end
+  for dropped in full[count_before(full, played.end)..] {
+    if dropped.start != end or end >= limit or dropped.grip != played.grip { break }
+    end = dropped.end
+  }
+
+  end
+}
+
+// Adds a late stroke to each chord whose first was thinned out, if there's a place for one. A
+// late note needs no tie, since it already lasts until the next stroke or the chord's end.
 pub fn strike_late(kept: [Note], full: [Note], spans: [Span], gap: Int) -> List<Note> {
   var notes = List<Note>()
   for span in spans {

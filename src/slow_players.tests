@@ -165,6 +165,14 @@ test "late and tied notes are rolled like any others of their length" {
     """
 }
 
+test "several strokes in a row are tied on, but not past the chord's end" {
+  // This player needs five beats between strokes, and plays C2 for both C and C7.
+  settings: List<Text> = ["beats: 1", "tempo: 300", "bass player: 1"]
+  song = for_beginners("| [C] C5 | ~ | ~ | [C7] ~ | ~ | [F] ~ |", settings)
+  expect arrange.arrange(song).bass.notes.map(each => (each.start, each.end))
+    == [(0, 72), (120, 144)]
+}
+
 // The rest of this file draws songs with both passing chords and long ones, on and off the beat.
 
 table Length  | ticks: Int {
