@@ -23,8 +23,12 @@
 4. Nobody is given more than two notes at once.
 5. Nobody has to play faster than they can, rolls included, unless it's my melody that asks it of
    the lead. A part that its player can manage isn't thinned.
-6. The inner parts move as little as they can while filling out the chords.
-7. Each recording plays the written parts, in tune and in time, and a player can pick out their own.
+6. A player misses a chord that their pan can play only if thinning took its strokes and there's no
+   place for a late one, and I'm told of every one.
+7. A late or tied note is of its own chord, ends with it or sooner, and never makes anyone play faster
+   than they can. A part that needs no thinning has neither.
+8. The inner parts move as little as they can while filling out the chords.
+9. Each recording plays the written parts, in tune and in time, and a player can pick out their own.
 
 ## Other rules
 - Each inner pan plays one note, or two that are from a minor third to a major sixth apart. Between
@@ -60,6 +64,9 @@
   then placed from the start of the song, so one can leave no room for the next chord's.
 - Thinning comes after the voicing and the bass line are chosen, so a slow player may miss a whole
   chord, or the bass its root.
+- Where a player has notes for a chord but no stroke in it, standard error says so, in one line straight
+  after their "thinned" line. It lists each such chord in order, every time that it's missed, as the song
+  spells it and with the bar where it starts. A chord that the pan sits out isn't among them.
 - A note of two beats or more is rolled, in any part, at up to 12 strokes a second. That doesn't count
   as altering the melody. A player who can't make 5 strokes a second strikes it once and lets it ring.
 - A length has to be a whole number of 24ths of a beat.

@@ -57,9 +57,12 @@ Each line has a bar's number, its chords, and the counts on which to strike, whe
        3  F G7  keep rolling, A4 on 2, B4 on 3, D5 on 4&
        4  C     C5 on 1 (roll 4)
 
-Standard error says which parts were thinned, which chords a pan has to sit out, and where the melody
-is too fast for the lead. The exit code is 1 if the song is refused, 2 if the command is wrong or the
-song's file can't be read, and 3 if output couldn't be written.
+When thinning takes a chord's first stroke, the player strikes it late if there's time. When it takes a
+stroke that would only have repeated the note just before, that note rings on in its place.
+
+Standard error says which parts were thinned, which chords a player still misses, which a pan has to sit
+out, and where the melody is too fast for the lead. The exit code is 1 if the song is refused, 2 if the
+command is wrong or the song's file can't be read, and 3 if output couldn't be written.
 
 ## What's proved, and what's tested
 These are proved for every song, from the song as it was read to the notes and the strokes of the sticks:

@@ -16,6 +16,11 @@ pub fn remarks(song: Song, parts: Arrangement) -> List<Text> {
       )
     }
 
+    if not part.missed.is_empty() {
+      chords = part.missed.map(span => "{span.chord.name} in bar {bar_number(song, span.start)}")
+      found.push("{role.name}: misses {chords.join(", ")}, as the player has no time")
+    }
+
     if not part.sat_out.is_empty() {
       found.push("{role.name}: rests during {part.sat_out.join(", ")}, as the pan lacks the notes")
     }
@@ -24,6 +29,8 @@ pub fn remarks(song: Song, parts: Arrangement) -> List<Text> {
   found
 }
 
+fn bar_number(song: Song, tick: Int) -> Int { tick / song.bar_ticks() + 1 }
+
 fn hurried_melody(song: Song) -> Text? {
   melody = song.tune.melody
   speed = song.player(:lead).speed
@@ -31,7 +38,7 @@ fn hurried_melody(song: Song) -> Text? {
   for at in 1..melody.size {
     gap = melody[at].start - melody[at - 1].start
     if gap < pace.min_gap(song.tempo, speed) {
-      bars.push("{melody[at].start / song.bar_ticks() + 1}")
+      bars.push("{bar_number(song, melody[at].start)}")
       closest = min(closest, gap)
     }
   }

@@ -33,6 +33,16 @@ test "a stroke that's tied is counted as thinned" {
     == ["cello: thinned by 1 stroke to suit the player"]
 }
 
+test "each missed chord is named as it's spelled, every time, with the bar where it starts" {
+  settings: List<Text> = ["tempo: 126", "beats: 3", "strum: held", "cello player: beginner"]
+  bars = "| [C] C5:5/2 [G7] D5:1/2 | [F] C5:5/2 [A#min/F] C5:1/2 | [C] C5:5/2 [G7] D5:1/2 "
+    + "| [F] C5:11/4 [Dm] D5:1/4 | ~:1/4 [C] C5:11/4 |"
+  expect advise(bars, settings) == [
+    "cello: thinned by 5 strokes to suit the player",
+    "cello: misses G7 in bar 1, A#min/F in bar 2, G7 in bar 3, Dm in bar 4, as the player has no time",
+  ]
+}
+
 test "each chord that a pan sits out is named once" {
   expect advise("| [F#] C5 [C] C5 [B] C5 [F#] C5 |", ["bass pan: C2 G2"])
     == ["bass: rests during F#, B, as the pan lacks the notes"]
@@ -43,6 +53,7 @@ test "each backing player's troubles are reported, down to one stroke" {
   settings: List<Text> = ["strum: held", "{role.name} pan: C3 G3", "{role.name} player: 1"]
   expect advise("| [C] C5 [G] C5 [F#] C5:2 |", settings) == [
     "{role.name}: thinned by 1 stroke to suit the player",
+    "{role.name}: misses G in bar 1, as the player has no time",
     "{role.name}: rests during F#, as the pan lacks the notes",
   ]
 }

@@ -9,12 +9,14 @@ import ./pitch { Pitch }
 import ./rhythm { Groove }
 import ./roll { Stroke, are_spaced, performs, rolls_are_spaced, rolls_long_notes }
 import ./song { Song }
+import ./tune { Span }
 import ./voicing { is_smoothest }
 
 pub data Part {
   notes: List<Note>,         // what's printed
   strokes: List<Stroke>,     // what's recorded
   dropped: Int = 0,          // how many notes were thinned out, and not struck late
+  missed: List<Span> = [],   // the chords that the player has notes for, but no time to strike
   sat_out: List<Text> = [],  // the chords for which the pan has nothing to play
 }
 
@@ -162,15 +164,20 @@ fn backing_part(song: Song, role: Role, pattern: Str, shapes: [Shape?]) -> Part 
   gap = min_gap(song.tempo, player.speed)
   tied = mend.tie_on(pace.thin(full, gap), full, spans)
   notes = mend.strike_late(tied, full, spans, gap)
-  var sat_out = List<Text>()
+  var missed = List<Span>(), sat_out = List<Text>()
   for at, span in spans {
-    if shapes[at] is none { sat_out.push_unique(span.chord.name) }
+    if shapes[at] is none {
+      sat_out.push_unique(span.chord.name)
+    } else if mend.during(notes, span).is_empty() {
+      missed.push(span)
+    }
   }
 
   Part {
     notes,
     strokes: roll.play(notes, song.tempo, player.speed),
     dropped: full.size - notes.size,
+    missed,
     sat_out,
   }
 }

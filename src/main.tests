@@ -89,6 +89,21 @@ test "advice goes to standard error, and isn't a failure" with scenarios {
   })
 }
 
+test "a missed chord is reported after its player's thinning, and isn't a failure" with scenarios {
+  settings: List<Text> = ["tempo: 126", "strum: held", "cello player: 4", "bass player: 4"]
+  with_song(song_text("| [C] E5:7/2 [G7] D5:1/2 | [F] F5:4 | [C] C5:4 |", settings), () => {
+    result = run_command("song out")
+    expect result.exit_code == 0
+    expect result.stderr == """
+      steelband: cello: thinned by 1 stroke to suit the player
+      steelband: cello: misses G7 in bar 1, as the player has no time
+      steelband: bass: thinned by 1 stroke to suit the player
+      steelband: bass: misses G7 in bar 1, as the player has no time
+
+      """
+  })
+}
+
 test "a song with a mistake is refused" with scenarios {
   (text, message) = each(
     (song_text("| C5:3 |"), "song:10: the beats in bar 1 add up to 3, not 4"),

@@ -165,6 +165,27 @@ test "late and tied notes are rolled like any others of their length" {
     """
 }
 
+test "a passing chord with no place for a late stroke stays out" {
+  song = for_beginners("| [C] E5:7/2 [G7] D5:1/2 | [F] F5:4 | [C] C5:4 |")
+  expect accompaniment(song) == """
+    SECOND
+       1  C G7  C4+E4 on 1
+       2  F     C4+F4 on 1
+       3  C     C4+E4 on 1
+
+    CELLO
+       1  C G7  E3+G3 on 1
+       2  F     C3+A3 on 1
+       3  C     C3+G3 on 1
+
+    BASS
+       1  C G7  C2 on 1
+       2  F     F2 on 1
+       3  C     C2 on 1
+
+    """
+}
+
 test "several strokes in a row are tied on, but not past the chord's end" {
   // This player needs five beats between strokes, and plays C2 for both C and C7.
   settings: List<Text> = ["beats: 1", "tempo: 300", "bass player: 1"]
@@ -268,13 +289,19 @@ fn Rehearsal.expected(self, full: [Note], spans: [Span]) -> List<Note> {
   notes
 }
 
-test "a slow player makes up for whatever they have time to" (rehearsal: Rehearsal) {
+test "a slow player makes up for whatever they have time to, and the rest is reported" (
+  rehearsal: Rehearsal,
+) {
   song = rehearsal.song(rehearsal.tempo, rehearsal.speed)
   hurried = arrange.arrange(song)
   unhurried = arrange.arrange(rehearsal.song(20, 12))
   for role in backing_roles {
     expect unhurried.part(role).dropped == 0
     full = unhurried.part(role).notes
-    expect hurried.part(role).notes == rehearsal.expected(full, song.tune.spans)
+    notes = rehearsal.expected(full, song.tune.spans)
+    expect hurried.part(role).notes == notes
+    expect hurried.part(role).missed == song.tune.spans.filter(
+      span => during(full, span).size > 0 and during(notes, span).size == 0
+    )
   }
 }
