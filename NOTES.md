@@ -1,20 +1,7 @@
 # Notes
 
 ## Open questions
-- **What if the melody is too fast for the lead player?** The spec says both that the melody is
-  never altered and that parts which are too fast are thinned. Here the melody wins: it's kept whole,
-  and the leader is told which bars are too fast, and what tempo would do.
-- **What if the lead pan lacks a note of the melody?** Moving or dropping the note would alter the
-  melody, so the song is refused, and the missing notes are named.
-- **Should movement count across a chord that a pan sits out?** It doesn't, so the pan may come back
-  with a leap. In `C Ab7 F# G`, a cello with only naturals goes from C4 to D3+B3, when it has B3+D4.
-- **Should "long" and "rapid" go by the clock?** A roll's strokes fall on 24ths of a beat, so it can be
-  well under its player's speed: 8 a second for an advanced player at tempo 61, and 4 for an
-  intermediate at 20. A note of a beat and a half isn't rolled, though at tempo 40 it lasts over 2 seconds.
-- **Should the parts show how long each note lasts?** They do only for a roll, and mark a note that's
-  held over a bar line. So a beginner's `C5:4` and `C5 r:3` are printed the same.
-- **What should a waltz or reggae do with one beat in a bar?** The second's strum starts on beat 2, and
-  so does the cello's in a waltz. They strike each chord just once, however many bars it lasts.
+None.
 
 ## Rules that must always hold
 1. The lead plays my melody as I wrote it: the same notes, at the same times, for as long.
@@ -31,19 +18,25 @@
 9. Each recording plays the written parts, in tune and in time, and a player can pick out their own.
 
 ## Other rules
+- A melody that's too fast for the lead is kept whole. The leader is told which bars are too fast, and
+  what tempo would do.
+- A melody note that the lead pan lacks refuses the song, and the missing notes are named.
 - Each inner pan plays one note, or two that are from a minor third to a major sixth apart. Between
   them they cover as much of the chord as they can: first its third, then its seventh or sixth, then a
   thirteenth, then a ninth, then the root, and the fifth last. Next they use as many sticks as they
   can, and then keep each of the cello's sticks from crossing above the same stick of the second's.
   Movement is least among the voicings that do all that.
 - Movement is the semitones that all four sticks travel, over the whole song, before any thinning.
-  It's counted across `[NC]`, but not across a chord that the pan sits out. A tie goes to the notes
-  nearest a third of the way up each pan, starting with the first chord.
+  It's counted across `[NC]`, but not across a chord that the pan sits out, so the pan may come back
+  with a leap. A tie goes to the notes nearest a third of the way up each pan, starting with the first
+  chord.
 - The note after a slash belongs to the chord, but only the bass plays it if it's not otherwise in it.
 - The bass starts each chord on the lowest root (or slash note) on its pan. If the pan lacks a note
   that the line wants, another note of the chord stands in.
 - A pan with no note to play in a chord rests during it.
 - A strum starts again in each bar. A chord that falls between two strums is still struck once.
+- With one beat in a bar, a strum that starts on beat 2 strikes each chord once, however many bars it
+  lasts. That's the second's in a reggae, and both inner parts' in a waltz.
 - The band stops strumming and holds its notes once the last bar, the last chord and the melody's last
   note have all begun.
 - Two notes struck together count as one stroke. When two strokes are too close, the one that stays is
@@ -69,6 +62,9 @@
   spells it and with the bar where it starts. A chord that the pan sits out isn't among them.
 - A note of two beats or more is rolled, in any part, at up to 12 strokes a second. That doesn't count
   as altering the melody. A player who can't make 5 strokes a second strikes it once and lets it ring.
+- "Long" goes by beats and not seconds. A roll's strokes fall on 24ths of a beat, so it can be well under
+  its player's speed.
+- Only a roll shows its length in a part, though a note that's held over a bar line is marked.
 - A length has to be a whole number of 24ths of a beat.
 - A `~` after a rest, or at the start of the song, is a rest.
 - A setting applies to the whole song, even if it's written between two lines of bars.

@@ -45,6 +45,11 @@ test "a chord that falls between strums is still played" {
   expect times(hits_of("x.......", 6, 48)) == [(6, 30)]
 }
 
+test "with one beat in a bar, a strum that starts on beat 2 strikes each chord once" {
+  pattern = each(Style.reggae.second, Style.waltz.second, Style.waltz.cello)
+  expect times(hits_of(pattern, 24, 120, beats: 1)) == [(24, 48)]
+}
+
 test "the last chord is held, even from between two steps" {
   expect times(hits_of("x---", 0, 96, ending: 32)) == [(0, 24), (24, 32), (32, 96)]
 }

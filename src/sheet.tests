@@ -29,6 +29,10 @@ test "shows rolls, rests and notes that are held over a bar line" {
     == ["   2  C     C5 on 1 2, E5 on 3", "   3  F G7  let ring, C#5 on 2"]
 }
 
+test "only a roll shows its length" {
+  expect lead_lines(each("| C5:4 |", "| C5 r:3 |"), "beginner") == ["   1  NC  C5 on 1"]
+}
+
 test "each part says to roll only if its own player can" {
   slow = each(Role.all)
   song = sample("| [C] C5:4 | ~:4 |", ["strum: held", "{slow.name} player: beginner"])
