@@ -74,10 +74,20 @@ These are proved for every song, from the song as it was read to the notes and t
 - No accompanying player has to strike faster than their speed, even in a roll. Nor does the lead, except
   from one note of the melody to the next.
 - Each accompanying part is its style's rhythm, less only the strokes that are too close, at that
-  player's own speed, to one that stays and ranks ahead of them. So a part that its player can manage
-  isn't thinned. The rhythms themselves, where the ending falls and the strokes' ranks are only tested.
+  player's own speed, to one that stays and ranks ahead of them, and with only the late strokes and ties
+  below. A part that its player can manage is left as it is. The rhythms themselves, where the ending
+  falls and the strokes' ranks are only tested.
+- A chord whose first stroke is thinned out is struck late, on the same notes, on the earliest later beat
+  or `&` that has time for it before any of its strokes that stayed. That note lasts until the next stroke
+  or the chord's end.
+- A note that stays is tied through the dropped strokes that follow straight on, with the same pitches and
+  in the same chord, and no further.
+- A player misses a chord that they have notes for only if every beat and `&` in it, after its first
+  written stroke, is too close to another of their strokes. The list of missed chords has just those that
+  they have notes for and never strike, in order. Putting it into words is only tested.
 
-These are proved of the parts before they're thinned. Thinning can still cost a slow player a whole chord.
+These are proved of the parts before they're thinned. Thinning can still cost a slow player a whole chord,
+as above.
 - Each inner pan plays one note of the chord, or two from a third to a sixth apart, and sits a chord out
   only if it has none of its notes (a slash note aside). No other such voicing ranks higher, and of all
   the ways through the song that rank as high, none moves less. A move across a chord that the pan sits

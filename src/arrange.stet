@@ -9,7 +9,7 @@ import ./pitch { Pitch }
 import ./rhythm { Groove }
 import ./roll { Stroke, are_spaced, performs, rolls_are_spaced, rolls_long_notes }
 import ./song { Song }
-import ./tune { Span }
+import ./tune { Span, spans_in_order }
 import ./voicing { is_smoothest }
 
 pub data Part {
@@ -72,13 +72,29 @@ spec fn is_good_backing(part: Part, song: Song, role: Role) -> Bool {
     and is_well_rolled(part, song, role)
 }
 
+// The chords that are listed as missed are just those that the player has notes for and never
+// strikes.
+spec fn lists_misses(missed: [Span], notes: [Note], spans: [Span], shapes: [Shape?]) -> Bool {
+  shapes.size == spans.size
+    and spans_in_order(missed)
+    and every span in missed { spans.has(span) }
+    and every at, span in spans {
+      missed.has(span) == (shapes[at] is not none and mend.is_silent(notes, span))
+    }
+}
+
 // The part is the pattern, played in full on these shapes, but for the strokes that are too close
-// to a weightier one for this player.
+// to a weightier one for this player. Those are tied on or struck late, wherever they can be.
 spec fn is_fitted(part: Part, song: Song, role: Role, pattern: Str, shapes: [Shape?]) -> Bool {
-  any full: [Note] {
+  lists_misses(part.missed, part.notes, song.tune.spans, shapes) and any full: [Note] {
     in_order(full)
       and backing.is_in_full(full, song.tune.spans, shapes, groove(song, pattern))
-      and pace.is_thinning(part.notes, full, min_gap(song.tempo, song.player(role).speed))
+      and mend.is_mended(
+        part.notes,
+        full,
+        song.tune.spans,
+        min_gap(song.tempo, song.player(role).speed),
+      )
       and part.dropped == full.size - part.notes.size
       and if is_paced(full, min_gap(song.tempo, song.player(role).speed)) { part.notes == full }
   }
@@ -161,25 +177,32 @@ fn backing_part(song: Song, role: Role, pattern: Str, shapes: [Shape?]) -> Part 
   player = song.player(role)
   spans = song.tune.spans
   full = backing.part(spans, shapes, groove(song, pattern), proof_only(player.pan))
-  gap = min_gap(song.tempo, player.speed)
-  tied = mend.tie_on(pace.thin(full, gap), full, spans)
-  notes = mend.strike_late(tied, full, spans, gap)
-  var missed = List<Span>(), sat_out = List<Text>()
+  notes = mend.thin_and_mend(full, spans, min_gap(song.tempo, player.speed), proof_only(player.pan))
+  var sat_out = List<Text>()
   for at, span in spans {
-    if shapes[at] is none {
-      sat_out.push_unique(span.chord.name)
-    } else if mend.during(notes, span).is_empty() {
-      missed.push(span)
-    }
+    if shapes[at] is none { sat_out.push_unique(span.chord.name) }
   }
 
   Part {
     notes,
     strokes: roll.play(notes, song.tempo, player.speed),
     dropped: full.size - notes.size,
-    missed,
+    missed: missed_chords(notes, spans, shapes),
     sat_out,
   }
+}
+
+fn missed_chords(notes: [Note], spans: [Span], shapes: [Shape?]) -> List<Span> {
+  require shapes.size == spans.size
+  proved require in_order(notes), spans_in_order(spans)
+  claim lists_misses(result, notes, spans, shapes)
+
+  var missed = List<Span>()
+  for at, span in spans {
+    if shapes[at] is not none and mend.during(notes, span).is_empty() { missed.push(span) }
+  }
+
+  missed
 }
 
 fn groove(song: Song, pattern: Str) -> Groove {
