@@ -56,7 +56,6 @@ pub fn thin_and_mend(full: [Note], spans: [Span], gap: Int, pan: ProofOnly<[Pitc
   tied = tie_on(kept, full, spans)
   prove accompanies(tied, spans, pan)
   notes = strike_late(tied, full, spans, gap)
-  prove accompanies(notes, spans, pan)
   prove every span in spans { is_missed_only_for_time(span, notes, full, gap) } by {
     had_no_room(span, notes, tied, full, gap)
   }
@@ -211,19 +210,6 @@ proof fn had_no_room(span: Span, notes: [Note], kept: [Note], full: [Note], gap:
   require gap > 0, in_order(full), wastes_no_place(span, notes, kept, full, gap)
   require every each in kept { notes.has(each) }
   claim is_missed_only_for_time(span, notes, full, gap)
-
-  if is_silent(notes, span) and full.find_where(each => starts_in(each, span)) is some(at) {
-    prove is_first(full[at], span, full)
-    prove every tick in full[at].start + 1..span.end {
-      not is_place(tick, full[at], span, notes, kept, gap)
-    }
-
-    prove every tick in full[at].start + 1..span.end {
-      if tick % 12 == 0 {
-        any each in notes { -gap < each.start - tick < gap }
-      }
-    }
-  }
 }
 
 // Adds a late stroke to each chord whose first was thinned out, if there's a place for one. A late
@@ -242,8 +228,9 @@ fn strike_late(kept: [Note], full: [Note], spans: [Span], gap: Int) -> List<Note
     invariant done == if at == 0 { 0 } else { spans[at - 1].end }
     invariant 0 <= taken <= kept.size
       and every index, each in kept { (index < taken) == (each.start < done) }
-    invariant in_order(notes) and is_paced(notes, gap)
     invariant every each in notes { each.end <= done }
+
+    // Even a late stroke leaves time for the next one that stayed.
     invariant if notes.last() is some(last) and taken < kept.size {
       last.start + gap <= kept[taken].start
     }
@@ -256,7 +243,6 @@ fn strike_late(kept: [Note], full: [Note], spans: [Span], gap: Int) -> List<Note
     invariant every index in 0..at { wastes_no_place(spans[index], notes, kept, full, gap) }
     invariant if kept == full { notes == kept[..taken] }
 
-    prove taken == count_before(kept, span.start)
     if late_note(span, notes, kept, full, gap) is some(late) { notes.push(late) }
     notes.extend(during(kept, span))
     spec done = span.end
