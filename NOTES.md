@@ -53,8 +53,7 @@ None.
   have ended. Several in a row can be tied on. A chord that's spelled another way is a new chord.
 - A late or tied note is printed, rolled and recorded like any other of its length. "Thinned by N
   strokes" counts a tied stroke, but not a late one.
-- Which strokes survive thinning is decided first, and none of those moves or goes. Late strokes are
-  then placed from the start of the song, so one can leave no room for the next chord's.
+- Which strokes survive thinning is decided first, and none of those moves or goes.
 - Thinning comes after the voicing and the bass line are chosen, so a slow player may miss a whole
   chord, or the bass its root.
 - Where a player has notes for a chord but no stroke in it, standard error says so, in one line straight
