@@ -4,23 +4,26 @@
 None.
 
 ## Rules that must always hold
-1. The lead plays my melody as I wrote it: the same notes, at the same times, for as long.
+1. The unnamed lead plays my melody as I wrote it: the same notes, at the same times, for as long.
+   A named lead plays only my melody's notes, at their written times and lengths.
 2. Every accompanying note belongs to the chord of that moment.
 3. Nobody is given a note that their pan lacks.
 4. Nobody is given more than two notes at once.
 5. Nobody has to play faster than they can, rolls included, unless it's my melody that asks it of
-   the lead. A part that its player can manage isn't thinned.
-6. A player misses a chord that their pan can play only if thinning took its strokes and there's no
-   place for a late one, and I'm told of every one.
+   the unnamed lead. A part that its player can manage isn't thinned.
+6. An accompanying player misses a chord that their pan can play only if thinning took its strokes and
+   there's no place for a late one, and I'm told of every one.
 7. A late or tied note is of its own chord, ends with it or sooner, and never makes anyone play faster
    than they can. A part that needs no thinning has neither.
-8. The inner parts move as little as they can while filling out the chords.
+8. The unnamed players' inner parts move as little as they can while filling out the chords.
 9. Each recording plays the written parts, in tune and in time, and a player can pick out their own.
+10. Adding, removing or changing a named player never changes another player's part, page or own
+    recording.
 
 ## Other rules
-- A melody that's too fast for the lead is kept whole. The leader is told which bars are too fast, and
-  what tempo would do.
-- A melody note that the lead pan lacks refuses the song, and the missing notes are named.
+- A melody that's too fast for the unnamed lead is kept whole. The leader is told which bars are too
+  fast, and what tempo would do.
+- A melody note that the unnamed lead's pan lacks refuses the song, and the missing notes are named.
 - Each inner pan plays one note, or two that are from a minor third to a major sixth apart. Between
   them they cover as much of the chord as they can: first its third, then its seventh or sixth, then a
   thirteenth, then a ninth, then the root, and the fifth last. Next they use as many sticks as they
@@ -70,7 +73,32 @@ None.
 - A part shows `NC` only for a bar that has no chord at all.
 - Parts name notes as pans are usually labeled (C# Eb F# Ab Bb), however the song spelled them.
 - In a recording, a note fades for a quarter of a second after its written end. If the first bar starts
-  with a rest, the clicks go on through that bar until somebody enters.
+  with a rest, the clicks go on through that bar until somebody who's in that recording enters.
 - Recordings are mono, 16-bit and 44.1 kHz. A song that's too long for a WAV file (13.5 hours) is refused.
-- A refused song writes nothing. Each recording is replaced whole or not at all, but a run that fails
-  partway can leave some old ones beside the new. Two runs into one folder take turns.
+- A refused song writes nothing. Each recording and page is replaced whole or not at all, but a run that
+  fails partway can leave some old ones beside the new. Two runs into one folder take turns. If any of
+  the files would replace the song, none is written.
+- Nothing is removed from the folder, so the page and recording of a player who has left the song stay.
+
+### Named players
+- The four unnamed players are required, and the voicings and the bass line are chosen for them alone.
+- A song is refused, at the line concerned, for a bad name, for a pan line with no player line of exactly
+  that part and name, or for a player line that reuses a name, on any part and ignoring capitals. A pan
+  line may come before its player line.
+- A named second, cello or bass starts from their part before any thinning. A note that their pan lacks
+  becomes its nearest octave on their pan, or else their pan's nearest note of the chord, and the lower
+  wins a tie. If two notes end up other than a minor third to a major sixth apart, they play just the
+  lower. The part is then thinned, struck late, tied and rolled for their own speed.
+- Where the unnamed player sits a chord out, a named one plays their pan's lowest note of it, in the
+  part's rhythm. They sit out only if their pan has none. For a bass, and nobody else, a slash note
+  outside the chord counts as a note of it, here and in the rule above.
+- A named lead leaves out the notes that their pan lacks, and the rest is thinned. Of two notes that are
+  too close, the longer stays, then the one on the stronger beat, and then the earlier. A note's length
+  includes its `~`s. A note is dropped only for one that stays, and nothing is struck late or tied.
+- A named lead's lacking notes don't count as thinned. They're listed after their "thinned" line, once
+  each, from low to high.
+- Named players' parts and remarks follow their unnamed player's, in the order of their player lines.
+- A named player's recording is their part's, with them in place of the unnamed player. Only `band.wav`
+  has any other named player. There each part's named players share half of that part's level equally,
+  and one who has nothing to play still has a share.
+- A run's time grows only in step with the number of players.
