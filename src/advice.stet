@@ -1,6 +1,5 @@
 // Tells the band leader where the song asks more than a player or a pan can give.
 import ./arrange { Arrangement }
-import ./band { Role }
 import ./note { ticks_per_beat }
 import ./pace
 import ./song { Song, Tempo }
@@ -8,8 +7,8 @@ import ./song { Song, Tempo }
 pub fn remarks(song: Song, parts: Arrangement) -> List<Text> {
   var found = List<Text>()
   if hurried_melody(song) is some(remark) { found.push(remark) }
-  for role in Role.all {
-    part = parts.part(role)
+  for part in parts.everyone() {
+    role = part.player.role
     if part.dropped > 0 {
       found.push(
         "{role.name}: thinned by {part.dropped.with_noun("stroke", "strokes")} to suit the player"

@@ -1,3 +1,4 @@
+import ./band { Role }
 import ./samples { sample }
 
 fn advise(bars: Str, settings: [Text]) -> List<Text> {

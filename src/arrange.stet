@@ -1,6 +1,6 @@
 // Makes the band's four parts from a song.
 import ./backing { Shape, accompanies }
-import ./band { Role }
+import ./band { Player, Role }
 import ./mend
 import ./movement { Voicing }
 import ./note { Note, in_order }
@@ -13,6 +13,7 @@ import ./tune { Span, spans_in_order }
 import ./voicing { is_smoothest }
 
 pub data Part {
+  player: Player,
   notes: List<Note>,         // what's printed
   strokes: List<Stroke>,     // what's recorded
   dropped: Int = 0,          // how many notes were thinned out, and not struck late
@@ -30,6 +31,9 @@ pub fn Arrangement.part(self, role: Role) -> read Part {
     :bass => @bass
   }
 }
+
+// Every part, in the order in which they're printed.
+pub fn Arrangement.everyone(self) -> List<Part> { [@lead, @second, @cello, @bass] }
 
 // The melody's notes that the lead pan lacks, from low to high.
 pub data Unplayable { missing: List<Pitch> }
@@ -55,21 +59,22 @@ spec fn never_clashes(part: Part, song: Song) -> Bool {
   }
 }
 
-spec fn is_within_speed(part: Part, song: Song, role: Role) -> Bool {
-  are_spaced(part.strokes, min_gap(song.tempo, song.player(role).speed))
+spec fn is_within_speed(part: Part, song: Song, player: Player) -> Bool {
+  are_spaced(part.strokes, min_gap(song.tempo, player.speed))
 }
 
-spec fn is_well_rolled(part: Part, song: Song, role: Role) -> Bool {
-  rolls_long_notes(part.strokes, part.notes, song.player(role).speed)
-    and rolls_are_spaced(part.strokes, min_gap(song.tempo, song.player(role).speed))
+spec fn is_well_rolled(part: Part, song: Song, player: Player) -> Bool {
+  rolls_long_notes(part.strokes, part.notes, player.speed)
+    and rolls_are_spaced(part.strokes, min_gap(song.tempo, player.speed))
 }
 
-spec fn is_good_backing(part: Part, song: Song, role: Role) -> Bool {
-  is_playable(part, song.player(role).pan)
-    and accompanies(part.notes, song.tune.spans, song.player(role).pan)
+spec fn is_good_backing(part: Part, song: Song, player: Player) -> Bool {
+  part.player == player
+    and is_playable(part, player.pan)
+    and accompanies(part.notes, song.tune.spans, player.pan)
     and never_clashes(part, song)
-    and is_within_speed(part, song, role)
-    and is_well_rolled(part, song, role)
+    and is_within_speed(part, song, player)
+    and is_well_rolled(part, song, player)
 }
 
 // The chords that are listed as missed are just those that the player has notes for and never
@@ -85,18 +90,13 @@ spec fn lists_misses(missed: [Span], notes: [Note], spans: [Span], shapes: [Shap
 
 // The part is the pattern, played in full on these shapes, but for the strokes that are too close
 // to a weightier one for this player. Those are tied on or struck late, wherever they can be.
-spec fn is_fitted(part: Part, song: Song, role: Role, pattern: Str, shapes: [Shape?]) -> Bool {
+spec fn is_fitted(part: Part, song: Song, player: Player, pattern: Str, shapes: [Shape?]) -> Bool {
   lists_misses(part.missed, part.notes, song.tune.spans, shapes) and any full: [Note] {
     in_order(full)
       and backing.is_in_full(full, song.tune.spans, shapes, groove(song, pattern))
-      and mend.is_mended(
-        part.notes,
-        full,
-        song.tune.spans,
-        min_gap(song.tempo, song.player(role).speed),
-      )
+      and mend.is_mended(part.notes, full, song.tune.spans, min_gap(song.tempo, player.speed))
       and part.dropped == full.size - part.notes.size
-      and if is_paced(full, min_gap(song.tempo, song.player(role).speed)) { part.notes == full }
+      and if is_paced(full, min_gap(song.tempo, player.speed)) { part.notes == full }
   }
 }
 
@@ -106,33 +106,34 @@ spec fn strum_smoothly(parts: Arrangement, song: Song) -> Bool {
     second = voicings.map(each => each.second.map(Shape.strummed))
     cello = voicings.map(each => each.cello.map(Shape.strummed))
     is_smoothest(voicings, song.tune.spans, song.player(:second).pan, song.player(:cello).pan)
-      and is_fitted(parts.second, song, :second, song.style.second, second)
-      and is_fitted(parts.cello, song, :cello, song.style.cello, cello)
+      and is_fitted(parts.second, song, song.player(:second), song.style.second, second)
+      and is_fitted(parts.cello, song, song.player(:cello), song.style.cello, cello)
   }
 }
 
 pub fn arrange(song: Song) -> Arrangement {
   claim fails == any each in song.tune.melody { not song.player(:lead).pan.has(each.grip.low) }
   claim if succeeds {
-    result.lead.notes == song.tune.melody
+    result.lead.player == song.player(:lead)
+      and result.lead.notes == song.tune.melody
       and is_playable(result.lead, song.player(:lead).pan)
-      and is_well_rolled(result.lead, song, :lead)
+      and is_well_rolled(result.lead, song, song.player(:lead))
   }
 
   claim if succeeds and is_paced(song.tune.melody, min_gap(song.tempo, song.player(:lead).speed)) {
-    is_within_speed(result.lead, song, :lead)
+    is_within_speed(result.lead, song, song.player(:lead))
   }
 
   claim if succeeds {
-    is_good_backing(result.second, song, :second)
-      and is_good_backing(result.cello, song, :cello)
-      and is_good_backing(result.bass, song, :bass)
+    is_good_backing(result.second, song, song.player(:second))
+      and is_good_backing(result.cello, song, song.player(:cello))
+      and is_good_backing(result.bass, song, song.player(:bass))
   }
 
   // The band plays its style's rhythms, and nobody is thinned more than they need to be.
   claim if succeeds {
     strum_smoothly(result, song)
-      and is_fitted(result.bass, song, :bass, song.style.bass, bass_shapes(song))
+      and is_fitted(result.bass, song, song.player(:bass), song.style.bass, bass_shapes(song))
   }
 
   lead = lead_part(song)
@@ -142,9 +143,9 @@ pub fn arrange(song: Song) -> Arrangement {
   cello_shapes = voicings.map(each => each.cello.map(Shape.strummed))
   Arrangement {
     lead,
-    second: backing_part(song, :second, song.style.second, second_shapes),
-    cello: backing_part(song, :cello, song.style.cello, cello_shapes),
-    bass: backing_part(song, :bass, song.style.bass, bass_shapes(song)),
+    second: backing_part(song, song.player(:second), song.style.second, second_shapes),
+    cello: backing_part(song, song.player(:cello), song.style.cello, cello_shapes),
+    bass: backing_part(song, song.player(:bass), song.style.bass, bass_shapes(song)),
   }
 }
 
@@ -162,19 +163,18 @@ fn lead_part(song: Song) -> Part {
     fail Unplayable { missing }
   }
 
-  Part { notes: melody, strokes: roll.play(melody, song.tempo, player.speed) }
+  Part { player, notes: melody, strokes: roll.play(melody, song.tempo, player.speed) }
 }
 
-fn backing_part(song: Song, role: Role, pattern: Str, shapes: [Shape?]) -> Part {
+fn backing_part(song: Song, player: Player, pattern: Str, shapes: [Shape?]) -> Part {
   require shapes.size == song.tune.spans.size
   proved require every at, span in song.tune.spans {
-    backing.shape_suits(shapes[at], song.player(role).pan, span.chord)
+    backing.shape_suits(shapes[at], player.pan, span.chord)
   }
 
-  claim is_good_backing(result, song, role)
-  claim is_fitted(result, song, role, pattern, shapes)
+  claim is_good_backing(result, song, player)
+  claim is_fitted(result, song, player, pattern, shapes)
 
-  player = song.player(role)
   spans = song.tune.spans
   full = backing.part(spans, shapes, groove(song, pattern), proof_only(player.pan))
   notes = mend.thin_and_mend(full, spans, min_gap(song.tempo, player.speed), proof_only(player.pan))
@@ -184,6 +184,7 @@ fn backing_part(song: Song, role: Role, pattern: Str, shapes: [Shape?]) -> Part 
   }
 
   Part {
+    player,
     notes,
     strokes: roll.play(notes, song.tempo, player.speed),
     dropped: full.size - notes.size,

@@ -6,7 +6,7 @@ pub type Role = lead | second | cello | bass
 // The most strokes that a player can make in a second. Two notes struck together are one stroke.
 pub type Speed = Int where 1 <= it <= 30
 
-pub data Player { pan: List<Pitch>, speed: Speed }
+pub data Player { role: Role, pan: List<Pitch>, speed: Speed }
 
 table Level    | speed: Speed {
   beginner     | 4

@@ -1,7 +1,7 @@
 // Writes the parts out for the players: a line for each bar, with the counts on which to strike.
 import printf
-import ./arrange { Arrangement }
-import ./band { Role, Speed }
+import ./arrange { Arrangement, Part }
+import ./band { Speed }
 import ./bars { as_beats }
 import ./note { Note, in_order, ticks_per_beat }
 import ./pitch
@@ -9,16 +9,16 @@ import ./roll
 import ./song { Song }
 
 pub fn write(song: Song, parts: Arrangement) -> Text {
-  proved require every role: Role { in_order(parts.part(role).notes) }
+  proved require every part in parts.everyone() { in_order(part.notes) }
 
   var sheet = "{printf.replace_control_chars(song.title)}\n"
   sheet.add("{song.tempo} beats a minute, {song.beats} in a bar, {song.style.name} strum\n")
   chords = List.filled_by(song.bar_count(), bar => chords_in(song, bar))
   width = chords.map(names => names.size).max() else panic("a song has a bar")
-  for role in Role.all {
-    sheet.add("\n{role.name.upper_ascii()}\n")
+  for part in parts.everyone() {
+    sheet.add("\n{part.player.role.name.upper_ascii()}\n")
     for bar, names in chords {
-      played = line_for(song, parts, role, bar).words(song.bar_ticks())
+      played = line_for(song, part, bar).words(song.bar_ticks())
       sheet.add("{"{bar + 1}".pad_start(4)}  {names.pad_end(width)}  {played}\n")
     }
   }
@@ -61,21 +61,21 @@ spec fn shows(line: Line, notes: [Note], start: Int, end: Int, speed: Speed) -> 
     }
 }
 
-fn line_for(song: Song, parts: Arrangement, role: Role, bar: Int) -> Line {
-  proved require in_order(parts.part(role).notes)
+fn line_for(song: Song, part: Part, bar: Int) -> Line {
+  proved require in_order(part.notes)
   claim shows(
     result,
-    parts.part(role).notes,
+    part.notes,
     bar * song.beats * 24,
     (bar + 1) * song.beats * 24,
-    song.player(role).speed,
+    part.player.speed,
   )
 
-  notes = parts.part(role).notes
+  notes = part.notes
   start = bar * song.bar_ticks()
   first = notes.partition_point(each => each.start < start)
   after = notes.partition_point(each => each.start < start + song.bar_ticks())
-  gap = roll.roll_gap(song.tempo, song.player(role).speed)
+  gap = roll.roll_gap(song.tempo, part.player.speed)
   cues = notes[first..after].map(each => Cue { note: each, is_rolled: roll.is_rolled(each, gap) })
   if notes.get(first - 1) is some(last) and last.end > start {
     return Line { held: Cue { note: last, is_rolled: roll.is_rolled(last, gap) }, cues }

@@ -66,6 +66,7 @@ fn Settings.required<T: Owned>(self, key: Str, wanted: Str, read: fn(Str) -> T?)
 
 fn Settings.player(self, role: Role) -> Player {
   Player {
+    role,
     pan: @required("{role.name} pan", "notes or rising runs, such as G3 A3 C4-E5", band.parse_pan),
     speed: @required(
       "{role.name} player",
