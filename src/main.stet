@@ -1,20 +1,21 @@
 // steelband SONG FOLDER
 //
-// Arranges a song for four steel pans, saves its recordings in the folder, and prints the parts.
+// Arranges a song for four steel pans, saves its recordings and pages in the folder, and prints the
+// parts.
 import cli
 import io
 import system
 import ./advice
 import ./arrange { Unplayable }
 import ./pitch
-import ./sheet
+import ./sheet { Page }
 import ./song { BadSong }
 import ./studio { Studio, TooLong }
 
 // Arranges a melody and its chords for a steel band, records it, and prints the parts.
 data Options {
   song: cli.File,    // the tune, its chords and the band
-  folder: cli.File,  // where to save the recordings
+  folder: cli.File,  // where to save the recordings and the players' pages
 }
 
 Options is cli.Cli { song as "SONG", folder as "FOLDER" }
@@ -28,8 +29,8 @@ const output_lost: u8 = 3
 
 fn run(options: Options) {
   // A refused song writes nothing.
-  claim never uses files except [io.read_text, save_recordings]
-  claim if fails Stop { code: 1, .. } { save_recordings never called }
+  claim never uses files except [io.read_text, save_files]
+  claim if fails Stop { code: 1, .. } { save_files never called }
 
   file = options.song.text()
   text = io.read_text(options.song.path()) catch e {
@@ -57,7 +58,7 @@ fn run(options: Options) {
   }
 
   // This comes before the printing, since a closed pipe ends the program.
-  save_recordings(recorder, options) catch io.Error(e) {
+  save_files(recorder, sheet.pages(given, parts), options) catch io.Error(e) {
     fail Stop { code: output_lost, message: "the recordings are incomplete: {e.text()}" }
   }
 
@@ -67,21 +68,28 @@ fn run(options: Options) {
   }
 }
 
-fn save_recordings(recorder: Studio, options: Options) {
+fn save_files(recorder: Studio, pages: [Page], options: Options) {
   // Only `save_with` writes a file, and it replaces one whole or not at all.
   claim never uses files except [io.make_folders, io.lock, io.is_same_file, io.save_with]
 
   folder = options.folder.path()
   io.make_folders(folder)
   _lock = io.lock("{folder}/")  // Two runs at once mustn't leave some files from each.
-  for mix in studio.all_mixes() {
-    if io.is_same_file(options.song.path(), "{folder}/{mix.file_name()}") {
-      fail Stop { code: cannot_start, message: "{mix.file_name()} would overwrite the song" }
+  mixes = studio.all_mixes()
+  for name in mixes.map(mix => mix.file_name()) + pages.map(page => page.file_name) {
+    if io.is_same_file(options.song.path(), "{folder}/{name}") {
+      fail Stop { code: cannot_start, message: "{name} would overwrite the song" }
     }
   }
 
-  for mix in studio.all_mixes() {
+  for mix in mixes {
     io.save_with("{folder}/{mix.file_name()}", add => recorder.record(mix, add))
+  }
+
+  for page in pages {
+    io.save_with("{folder}/{page.file_name}", add => add(page.text)) catch e {
+      fail Stop { code: output_lost, message: "the pages are incomplete: {e.text()}" }
+    }
   }
 }
 

@@ -2,6 +2,7 @@
 import server/scenarios {
   CommandResult, check_concurrent, main_host, read_file, read_file_bytes, run_command, write_file,
 }
+import ./band { Role }
 import ./samples { sample, song_text }
 import ./studio { Mix }
 
@@ -69,6 +70,39 @@ test "each file has the mix that it's named for" with scenarios {
   })
 }
 
+test "saves a page for each player" with scenarios {
+  with_song(song_text("| [C] G8 | E8 |", tiny_band), () => {
+    expect run_command("song out").exit_code == 0
+    expect read_file("out/lead.txt") == """
+      Untitled
+      300 beats a minute, 1 in a bar, calypso strum
+
+      LEAD
+         1  C  G8 on 1
+         2  C  E8 on 1
+
+      Notes: E8 G8
+
+      """
+    for (name, notes) in [("second", "C8"), ("cello", "G7"), ("bass", "E7")] {
+      expect read_file("out/{name}.txt") is some(page) and page.ends_with("\nNotes: {notes}\n")
+    }
+  })
+}
+
+test "a full disk leaves the old pages whole" with scenarios {
+  // This title makes one page longer than all five recordings.
+  settings = tiny_band + ["title: {"long".repeat(100_000)}"]
+  with_song(song_text("| [C] G8 |", settings), () => {
+    for role in Role.all { write_file("out/{role.name}.txt", "the old page") }
+    main_host().edit_disk(disk => { disk.free_bytes = 400_000 })
+    result = run_command("song out")
+    expect result.exit_code == 3 and result.stdout == ""
+    expect result.stderr.starts_with("steelband: the pages are incomplete: ")
+    for role in Role.all { expect read_file("out/{role.name}.txt") == "the old page" }
+  })
+}
+
 test "a full disk leaves the old recordings whole" with scenarios {
   with_song(song_text("| [C] G8 |", tiny_band), () => {
     names = ["band", "lead", "second", "cello", "bass"]
@@ -117,7 +151,7 @@ test "a song with a mistake is refused" with scenarios {
   with_song(text, () => {
     expect run_command("song out")
       == CommandResult { exit_code: 1, stderr: "steelband: {message}\n" }
-    expect read_file_bytes("out/band.wav") is none
+    expect read_file_bytes("out/band.wav") is none and read_file("out/lead.txt") is none
   })
 }
 
@@ -136,12 +170,13 @@ test "a wrong command is refused" with scenarios {
   })
 }
 
-test "a recording never replaces the song" with scenarios {
+test "a recording or a page never replaces the song" with scenarios {
+  name = each("bass.wav", "bass.txt")
   with_song("", () => {
-    write_file("out/bass.wav", short_song)
-    expect run_command("out/bass.wav out")
-      == CommandResult { exit_code: 2, stderr: "steelband: bass.wav would overwrite the song\n" }
-    expect read_file("out/bass.wav") == short_song and read_file_bytes("out/band.wav") is none
+    write_file("out/{name}", short_song)
+    expect run_command("out/{name} out")
+      == CommandResult { exit_code: 2, stderr: "steelband: {name} would overwrite the song\n" }
+    expect read_file("out/{name}") == short_song and read_file_bytes("out/band.wav") is none
   })
 }
 

@@ -22,3 +22,15 @@ pub spec fn in_order(notes: [Note]) -> Bool {
     every earlier in 0..later { notes[earlier].end <= notes[later].start }
   }
 }
+
+// Every pitch that the notes have, once each, from low to high.
+pub fn pitches_in(notes: [Note]) -> List<Pitch> {
+  claim every at in 1..result.size { result[at - 1] < result[at] }
+  claim every struck: Pitch {
+    result.has(struck) == any each in notes { each.grip.low == struck or each.grip.high == struck }
+  }
+
+  var pitches = notes.flat_map(each => each.grip.pitches()).sorted()
+  pitches.dedup()
+  pitches
+}

@@ -11,19 +11,54 @@ import ./song { Song }
 pub fn write(song: Song, parts: Arrangement) -> Text {
   proved require every part in parts.everyone() { in_order(part.notes) }
 
-  var sheet = "{printf.replace_control_chars(song.title)}\n"
-  sheet.add("{song.tempo} beats a minute, {song.beats} in a bar, {song.style.name} strum\n")
-  chords = List.filled_by(song.bar_count(), bar => chords_in(song, bar))
-  width = chords.map(names => names.size).max() else panic("a song has a bar")
-  for part in parts.everyone() {
-    sheet.add("\n{part.player.role.name.upper_ascii()}\n")
-    for bar, names in chords {
-      played = line_for(song, part, bar).words(song.bar_ticks())
-      sheet.add("{"{bar + 1}".pad_start(4)}  {names.pad_end(width)}  {played}\n")
-    }
+  chords = chord_column(song)
+  var sheet = title_lines(song)
+  for part in parts.everyone() { sheet.add("\n{part_lines(song, part, chords)}") }
+  sheet
+}
+
+// What one player is handed.
+pub data Page { file_name: Text, text: Text }
+
+pub fn pages(song: Song, parts: Arrangement) -> List<Page> {
+  proved require every part in parts.everyone() { in_order(part.notes) }
+
+  chords = chord_column(song)
+  parts.everyone().map(part => Page {
+    file_name: "{part.player.role.name}.txt",
+    text: "{title_lines(song)}\n{part_lines(song, part, chords)}\n{notes_line(part)}",
+  })
+}
+
+fn title_lines(song: Song) -> Text {
+  "{printf.replace_control_chars(song.title)}\n"
+    + "{song.tempo} beats a minute, {song.beats} in a bar, {song.style.name} strum\n"
+}
+
+// The player's heading, and then their bars.
+fn part_lines(song: Song, part: Part, chords: [Text]) -> Text {
+  proved require in_order(part.notes)
+
+  var lines = "{part.player.role.name.upper_ascii()}\n"
+  for bar, names in chords {
+    played = line_for(song, part, bar).words(song.bar_ticks())
+    lines.add("{"{bar + 1}".pad_start(4)}  {names}  {played}\n")
   }
 
-  sheet
+  lines
+}
+
+// The notes to mark on the player's pan.
+fn notes_line(part: Part) -> Text {
+  names = note.pitches_in(part.notes).map(pitch.name)
+  if names.is_empty() { "Notes: none\n" } else { "Notes: {names.join(" ")}\n" }
+}
+
+// The names of each bar's chords, all padded to one width.
+fn chord_column(song: Song) -> List<Text> {
+  chords = List.filled_by(song.bar_count(), bar => chords_in(song, bar))
+  width = chords.map(names => names.size).max() else panic("a song has a bar")
+  chords.map(names => names.pad_end(width))
 }
 
 fn chords_in(song: Song, bar: Int) -> Text {

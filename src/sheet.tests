@@ -43,6 +43,17 @@ test "each part says to roll only if its own player can" {
   }
 }
 
+test "a page has the title, one part as it's printed, and its notes from low to high" {
+  song = sample("| [C] E5 C5 [G7] D5 C5 | [C] C5:4 |", ["title: A\u{1b}[2J", "bass pan: C#2"])
+  parts = arrange.arrange(song)
+  printed = write(song, parts).trim_end().split_text("\n\n").map(text => copy text)
+  notes = ["C5 D5 E5", "C4 D4 G4", "E3 F3 B3 C4", "none"]
+  expect pages(song, parts) == Role.all.map(role => Page {
+    file_name: "{role.name}.txt",
+    text: "{printed[0]}\n\n{printed[1 + Int(role)]}\n\nNotes: {notes[Int(role)]}\n",
+  })
+}
+
 // The rest of this file writes songs as a leader would, and reads the parts as a player would.
 
 table Sound | word: Str | printed: Str? {
