@@ -1,4 +1,4 @@
-// The four players and their pans.
+// The players and their pans.
 import ./pitch { Pitch }
 
 pub type Role = lead | second | cello | bass
@@ -6,7 +6,12 @@ pub type Role = lead | second | cello | bass
 // The most strokes that a player can make in a second. Two notes struck together are one stroke.
 pub type Speed = Int where 1 <= it <= 30
 
-pub data Player { role: Role, pan: List<Pitch>, speed: Speed }
+// A name goes into the names of its player's files.
+pub type Name = Text
+  where 1 <= it.size <= 20 and it.bytes.all(byte => byte is 'A'..='Z' | 'a'..='z' | '0'..='9' | '-')
+
+// Each role has one player with no name, and any number who have one.
+pub data Player { role: Role, name: Name?, pan: List<Pitch>, speed: Speed }
 
 table Level    | speed: Speed {
   beginner     | 4

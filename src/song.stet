@@ -1,5 +1,5 @@
 // Reads a song file, which has settings such as "tempo: 112", and bars, whose lines start with "|".
-import ./band { Player, Role }
+import ./band { Name, Player, Role }
 import ./bars { BadLine, BarReader }
 import ./note { ticks_per_beat }
 import ./rhythm { Style }
@@ -13,7 +13,8 @@ pub data Song {
   tempo: Tempo,
   beats: Beats,
   style: Style,
-  players: List<Player>,  // one for each role, in their order
+  players: List<Player>,  // the unnamed ones: one for each role, in their order
+  named: List<Player>,    // in the order of their player lines
   tune: Tune,
 } where players.size == 4
 
@@ -27,7 +28,14 @@ pub fn Song.bar_count(self) -> Int { @tune.length / @bar_ticks() }
 pub data BadSong { line: Int?, message: Text }
 
 // The text of each setting, with the number of the line that gave it.
-type Settings { by_key: Map<Text, (Int, Text)> = Map() }
+type Settings {
+  by_key: Map<Text, (Int, Text)> = Map(),
+  named_players: Map<Text, NamedLine> = Map(),  // by the name in lower case
+  named_pans: List<NamedLine> = [],
+}
+
+// A line such as "cello player Ben: beginner" or "cello pan Ben: G3 A3 C4".
+data NamedLine { number: Int, role: Role, name: Name }
 
 fn Settings.add(edit self, number: Int, line: Str) {
   (label, some(value)) = line.cut(':') else fail BadSong {
@@ -35,8 +43,12 @@ fn Settings.add(edit self, number: Int, line: Str) {
     message: "expected a setting such as \"tempo: 112\", or bars that start with |",
   }
 
-  key = label.words().list().join(" ")
-  if not is_setting(key) {
+  words = label.words().list()
+  key = words.join(" ")
+  if words is [part, "player" | "pan", _, ..] and Role.from_name(part) is some(role) {
+    named = NamedLine { number, role, name: read_name(number, words[2..].join(" ")) }
+    if words[1] == "player" { @add_player(named) } else { @named_pans.push(named) }
+  } else if not is_setting(key) {
     fail BadSong { line: number, message: "there's no setting \"{key}\"" }
   }
 
@@ -45,6 +57,25 @@ fn Settings.add(edit self, number: Int, line: Str) {
   }
 
   @by_key[key] = (number, value.trim())
+}
+
+fn read_name(number: Int, text: Str) -> Name {
+  Name.of(text) else fail BadSong {
+    line: number,
+    message: "a name has to be 1 to 20 of A-Z, a-z, digits and hyphens, and \"{text}\" isn't",
+  }
+}
+
+fn Settings.add_player(edit self, line: NamedLine) {
+  key = line.name.lower_ascii()
+  if @named_players.get(key) is some(first) {
+    fail BadSong {
+      line: line.number,
+      message: "there's already a player named {first.name}, on line {first.number}",
+    }
+  }
+
+  @named_players[key] = line
 }
 
 fn is_setting(key: Str) -> Bool {
@@ -64,16 +95,33 @@ fn Settings.required<T: Owned>(self, key: Str, wanted: Str, read: fn(Str) -> T?)
     else fail BadSong { line: none, message: "it needs a line \"{key}:\" with {wanted}" }
 }
 
+const good_pan = "notes or rising runs, such as G3 A3 C4-E5"
+const good_speed = "beginner, intermediate, advanced or 1 to 30 strokes a second"
+
 fn Settings.player(self, role: Role) -> Player {
   Player {
     role,
-    pan: @required("{role.name} pan", "notes or rising runs, such as G3 A3 C4-E5", band.parse_pan),
-    speed: @required(
-      "{role.name} player",
-      "beginner, intermediate, advanced or 1 to 30 strokes a second",
-      band.parse_speed,
-    ),
+    name: none,
+    pan: @required("{role.name} pan", good_pan, band.parse_pan),
+    speed: @required("{role.name} player", good_speed, band.parse_speed),
   }
+}
+
+// A player with no pan line has the pan of their role's unnamed player.
+fn Settings.named(self, unnamed: [Player]) -> List<Player> {
+  for line in @named_pans {
+    key = "{line.role.name} player {line.name}"
+    if not @by_key.has(key) {
+      fail BadSong { line: line.number, message: "this pan needs a line \"{key}:\"" }
+    }
+  }
+
+  @named_players.values().map((NamedLine { role, name, .. }) => Player {
+    role,
+    name,
+    pan: @optional("{role.name} pan {name}", good_pan, band.parse_pan) else unnamed[Int(role)].pan,
+    speed: @required("{role.name} player {name}", good_speed, band.parse_speed),
+  })
 }
 
 fn parse_tempo(text: Str) -> Tempo? { Tempo.of(try text.parse_digits(10)) }
@@ -97,6 +145,7 @@ pub fn parse(text: Str) -> Song {
   style =
     settings.optional("strum", "calypso, reggae, waltz or held", Style.from_name) else :calypso
   players = Role.all.map(role => settings.player(role))
+  named = settings.named(players)
 
   var reader = BarReader(beats)
   for (number, line) in bar_lines {
@@ -104,5 +153,5 @@ pub fn parse(text: Str) -> Song {
   }
 
   if reader.tune.length == 0 { fail BadSong { line: none, message: "it has no bars" } }
-  Song { title, tempo, beats, style, players, tune: reader.tune }
+  Song { title, tempo, beats, style, players, named, tune: reader.tune }
 }

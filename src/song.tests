@@ -57,3 +57,62 @@ test "what's missing is named" {
 
   expect parse(sample.replace("|", "#")) fails BadSong { line: none, message: "it has no bars" }
 }
+
+// These lines start at line 16.
+fn with_lines(lines: [Text]) -> Song { parse("{sample}\n{lines.join("\n")}") }
+
+test "named players come in the order of their player lines, with their own pan or their part's" {
+  song =
+    with_lines(["bass pan Jo: D2 G2", "cello  player  Mary-Ann2 : beginner", "bass player Jo: 9"])
+  expect song.named == [
+    Player { role: :cello, name: "Mary-Ann2", pan: [48, 52, 55], speed: 4 },
+    Player { role: :bass, name: "Jo", pan: [38, 43], speed: 9 },
+  ]
+  expect Song { ..song, named: [] } == parse(sample)
+}
+
+test "a name is any 1 to 20 letters, digits and hyphens" {
+  name = each("A", "-", "7", "pan", "lead", "AZaz09-AZaz09-AZaz09")
+  expect with_lines(["lead player {name}: 4"]).named.map(player => player.name) == [name]
+}
+
+test "any other name is refused, at its line" {
+  name = each("AZaz09-AZaz09-AZaz09a", "Mary Ann", "Zoë", "a_b", "a/b", "..", "O'Neil", "@", "[")
+  line = each("lead player {name}: 4", "lead pan {name}: C4")
+  expect with_lines([line]) fails BadSong {
+    line: 16,
+    message: "a name has to be 1 to 20 of A-Z, a-z, digits and hyphens, and \"{name}\" isn't",
+  }
+}
+
+test "a mistake about a named player is explained, with its line" {
+  taken = "there's already a player named Ben, on line 16"
+  (bad, message) = each(
+    ("cello player Ben: 4", taken),
+    ("cello player BEN: 4", taken),
+    ("bass player ben: 4", taken),
+    ("second pan Ben: C4-C5", "this pan needs a line \"second player Ben:\""),
+    ("cello pan ben: C4", "this pan needs a line \"cello player ben:\""),
+    ("cello pan Eve: C4", "this pan needs a line \"cello player Eve:\""),
+    ("cello pan Ben:", "cello pan Ben has to be {good_pan}"),
+    ("cello player Eve: fast", "cello player Eve has to be {good_speed}"),
+    ("viola player Eve: 4", "there's no setting \"viola player Eve\""),
+    ("cello speed Eve: 4", "there's no setting \"cello speed Eve\""),
+  )
+  expect with_lines(["cello player Ben: beginner", bad]) fails BadSong { line: 17, message }
+}
+
+test "a named player has one pan" {
+  expect with_lines([
+    "cello pan Ben: C4",
+    "cello player Ben: 4",
+    "cello pan Ben: D4",
+  ]) fails BadSong { line: 18, message: "cello pan Ben is given twice" }
+}
+
+test "a named player doesn't make up for the unnamed one" {
+  expect parse(sample.replace("bass player:", "bass player Jo:")) fails BadSong {
+    line: none,
+    message: "it needs a line \"bass player:\" with {good_speed}",
+  }
+}
