@@ -37,14 +37,23 @@ fn Groove.step(self, at: Int) -> Step {
   }
 }
 
-// A beat's strength is from 0 to 3. A chord's first hit gets more than that on top, since it's the
-// one that announces the change, and the held ending outweighs the two together.
-const opening_weight = 4
+pub const strongest = 3
+
+// A bar's first beat is the strongest, then any other beat, and then an "&".
+pub fn strength(at: Int, bar_ticks: Int) -> Int {
+  require bar_ticks > 0
+  claim 0 <= result <= strongest
+
+  [bar_ticks, ticks_per_beat, ticks_per_beat / 2].count(length => at % length == 0)
+}
+
+// A chord's first hit gets more than any beat's strength on top, since it's the one that announces
+// the change, and the held ending outweighs the two together.
+const opening_weight = strongest + 1
 const ending_weight = 2 * opening_weight
 
 fn Groove.weight(self, at: Int) -> Int {
-  if at == @ending { return ending_weight }
-  [@bar_ticks, ticks_per_beat, ticks_per_beat / 2].count(length => at % length == 0)
+  if at == @ending { ending_weight } else { strength(at, @bar_ticks) }
 }
 
 // Returns the hits for one chord. There's always one, however short the chord is, and the first is
