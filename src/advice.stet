@@ -2,26 +2,32 @@
 import ./arrange { Arrangement }
 import ./note { ticks_per_beat }
 import ./pace
+import ./pitch
 import ./song { Song, Tempo }
 
 pub fn remarks(song: Song, parts: Arrangement) -> List<Text> {
   var found = List<Text>()
   if hurried_melody(song) is some(remark) { found.push(remark) }
   for part in parts.everyone() {
-    role = part.player.role
+    who = part.player.label(" ")
     if part.dropped > 0 {
       found.push(
-        "{role.name}: thinned by {part.dropped.with_noun("stroke", "strokes")} to suit the player"
+        "{who}: thinned by {part.dropped.with_noun("stroke", "strokes")} to suit the player"
       )
     }
 
     if not part.missed.is_empty() {
       chords = part.missed.map(span => "{span.chord.name} in bar {bar_number(song, span.start)}")
-      found.push("{role.name}: misses {chords.join(", ")}, as the player has no time")
+      found.push("{who}: misses {chords.join(", ")}, as the player has no time")
     }
 
     if not part.sat_out.is_empty() {
-      found.push("{role.name}: rests during {part.sat_out.join(", ")}, as the pan lacks the notes")
+      found.push("{who}: rests during {part.sat_out.join(", ")}, as the pan lacks the notes")
+    }
+
+    if not part.left_out.is_empty() {
+      names = part.left_out.map(pitch.name)
+      found.push("{who}: leaves out {names.join(", ")}, as the pan lacks the notes")
     }
   }
 

@@ -1,11 +1,13 @@
-// Makes the band's four parts from a song.
+// Makes each player's part from a song.
 import ./backing { Shape, accompanies }
 import ./band { Player, Role }
+import ./melody
 import ./mend
 import ./movement { Voicing }
 import ./note { Note, in_order }
 import ./pace { is_paced, min_gap }
 import ./pitch { Pitch }
+import ./refit
 import ./rhythm { Groove }
 import ./roll { Stroke, are_spaced, performs, rolls_are_spaced, rolls_long_notes }
 import ./song { Song }
@@ -14,14 +16,16 @@ import ./voicing { is_smoothest }
 
 pub data Part {
   player: Player,
-  notes: List<Note>,         // what's printed
-  strokes: List<Stroke>,     // what's recorded
-  dropped: Int = 0,          // how many notes were thinned out, and not struck late
-  missed: List<Span> = [],   // the chords that the player has notes for, but no time to strike
-  sat_out: List<Text> = [],  // the chords for which the pan has nothing to play
+  notes: List<Note>,           // what's printed
+  strokes: List<Stroke>,       // what's recorded
+  dropped: Int = 0,            // how many notes were thinned out, and not struck late
+  missed: List<Span> = [],     // the chords that the player has notes for, but no time to strike
+  sat_out: List<Text> = [],    // the chords for which the pan has nothing to play
+  left_out: List<Pitch> = [],  // the melody's notes that a named lead's pan lacks
 }
 
-pub data Arrangement { lead: Part, second: Part, cello: Part, bass: Part }
+// The named players' parts are in the same order as the song's named players.
+pub data Arrangement { lead: Part, second: Part, cello: Part, bass: Part, named: List<Part> }
 
 pub fn Arrangement.part(self, role: Role) -> read Part {
   match role {
@@ -33,7 +37,9 @@ pub fn Arrangement.part(self, role: Role) -> read Part {
 }
 
 // Every part, in the order in which they're printed.
-pub fn Arrangement.everyone(self) -> List<Part> { [@lead, @second, @cello, @bass] }
+pub fn Arrangement.everyone(self) -> List<Part> {
+  Role.all.flat_map(role => [@part(role)] + @named.filter(part => part.player.role == role))
+}
 
 // The melody's notes that the lead pan lacks, from low to high.
 pub data Unplayable { missing: List<Pitch> }
@@ -141,11 +147,18 @@ pub fn arrange(song: Song) -> Arrangement {
   voicings = voicing.choose(spans, song.player(:second).pan, song.player(:cello).pan)
   second_shapes = voicings.map(each => each.second.map(Shape.strummed))
   cello_shapes = voicings.map(each => each.cello.map(Shape.strummed))
+  bass_line = bass_shapes(song)
   Arrangement {
     lead,
     second: backing_part(song, song.player(:second), song.style.second, second_shapes),
     cello: backing_part(song, song.player(:cello), song.style.cello, cello_shapes),
-    bass: backing_part(song, song.player(:bass), song.style.bass, bass_shapes(song)),
+    bass: backing_part(song, song.player(:bass), song.style.bass, bass_line),
+    named: song.named.map(player => match player.role {
+      :lead => named_lead_part(song, player)
+      :second => named_backing_part(song, player, song.style.second, second_shapes)
+      :cello => named_backing_part(song, player, song.style.cello, cello_shapes)
+      :bass => named_backing_part(song, player, song.style.bass, bass_line)
+    }),
   }
 }
 
@@ -155,15 +168,33 @@ fn bass_shapes(song: Song) -> List<Shape?> {
 
 fn lead_part(song: Song) -> Part {
   player = song.player(:lead)
-  melody = song.tune.melody
-  if not melody.all(each => player.pan.has(each.grip.low)) {
-    var missing =
-      melody.map(each => each.grip.low).filter(each => not player.pan.has(each)).sorted()
-    missing.dedup()
-    fail Unplayable { missing }
-  }
+  notes = song.tune.melody
+  missing = lacking(notes, player.pan)
+  if not missing.is_empty() { fail Unplayable { missing } }
+  Part { player, notes, strokes: roll.play(notes, song.tempo, player.speed) }
+}
 
-  Part { player, notes: melody, strokes: roll.play(melody, song.tempo, player.speed) }
+fn lacking(notes: [Note], pan: [Pitch]) -> List<Pitch> {
+  note.pitches_in(notes).filter(each => not pan.has(each))
+}
+
+fn named_lead_part(song: Song, player: Player) -> Part {
+  written = song.tune.melody
+  notes = melody.fit(written, player.pan, song.bar_ticks(), min_gap(song.tempo, player.speed))
+  Part {
+    player,
+    notes,
+    strokes: roll.play(notes, song.tempo, player.speed),
+    dropped: written.count(each => player.pan.has(each.grip.low)) - notes.size,
+    left_out: lacking(written, player.pan),
+  }
+}
+
+// `written` has the shapes of the unnamed player in the same role.
+fn named_backing_part(song: Song, player: Player, pattern: Str, written: [Shape?]) -> Part {
+  spans = song.tune.spans
+  shapes = List.filled_by(spans.size, at => refit.shape(written[at], spans[at].chord, player))
+  backing_part(song, player, pattern, shapes)
 }
 
 fn backing_part(song: Song, player: Player, pattern: Str, shapes: [Shape?]) -> Part {

@@ -13,6 +13,11 @@ pub type Name = Text
 // Each role has one player with no name, and any number who have one.
 pub data Player { role: Role, name: Name?, pan: List<Pitch>, speed: Speed }
 
+// The role and any name, with `joint` between them, as in "cello" or "cello-Ben".
+pub fn Player.label(self, joint: Str) -> Text {
+  if @name is some(name) { "{@role.name}{joint}{name}" } else { @role.name }
+}
+
 table Level    | speed: Speed {
   beginner     | 4
   intermediate | 7

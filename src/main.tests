@@ -71,7 +71,8 @@ test "each file has the mix that it's named for" with scenarios {
 }
 
 test "saves a page for each player" with scenarios {
-  with_song(song_text("| [C] G8 | E8 |", tiny_band), () => {
+  settings = tiny_band + ["cello player Ben: 1", "cello pan Ben: C8 D8"]
+  with_song(song_text("| [C] G8 | E8 |", settings), () => {
     expect run_command("song out").exit_code == 0
     expect read_file("out/lead.txt") == """
       Untitled
@@ -82,6 +83,17 @@ test "saves a page for each player" with scenarios {
          2  C  E8 on 1
 
       Notes: E8 G8
+
+      """
+    expect read_file("out/cello-Ben.txt") == """
+      Untitled
+      300 beats a minute, 1 in a bar, calypso strum
+
+      CELLO Ben
+         1  C  rest
+         2  C  C8 on 1
+
+      Notes: C8
 
       """
     for (name, notes) in [("second", "C8"), ("cello", "G7"), ("bass", "E7")] {
@@ -142,6 +154,14 @@ test "a song with a mistake is refused" with scenarios {
   (text, message) = each(
     (song_text("| C5:3 |"), "song:10: the beats in bar 1 add up to 3, not 4"),
     (song_text(""), "song: it has no bars"),
+    (
+      song_text("| [C] C5:4 |", ["lead player Ana: beginner", "bass player ana: beginner"]),
+      "song:11: there's already a player named Ana, on line 10",
+    ),
+    (
+      song_text("| [C] C5:4 |", ["cello player Ben: beginner", "second pan Ben: C4-C5"]),
+      "song:11: this pan needs a line \"second player Ben:\"",
+    ),
     (song_text("| B3 C5 F6 B3 |"), "song: the melody needs B3, F6, which the lead pan lacks"),
     (
       song_text("| r:16 ".repeat(1014), ["tempo: 20", "beats: 16"]),
@@ -171,12 +191,13 @@ test "a wrong command is refused" with scenarios {
 }
 
 test "a recording or a page never replaces the song" with scenarios {
-  name = each("bass.wav", "bass.txt")
+  name = each("bass.wav", "bass.txt", "cello-Ben.txt")
+  text = short_song + "cello player Ben: beginner\n"
   with_song("", () => {
-    write_file("out/{name}", short_song)
+    write_file("out/{name}", text)
     expect run_command("out/{name} out")
       == CommandResult { exit_code: 2, stderr: "steelband: {name} would overwrite the song\n" }
-    expect read_file("out/{name}") == short_song and read_file_bytes("out/band.wav") is none
+    expect read_file("out/{name}") == text and read_file_bytes("out/band.wav") is none
   })
 }
 

@@ -25,7 +25,7 @@ pub fn pages(song: Song, parts: Arrangement) -> List<Page> {
 
   chords = chord_column(song)
   parts.everyone().map(part => Page {
-    file_name: "{part.player.role.name}.txt",
+    file_name: "{part.player.label("-")}.txt",
     text: "{title_lines(song)}\n{part_lines(song, part, chords)}\n{notes_line(part)}",
   })
 }
@@ -39,7 +39,8 @@ fn title_lines(song: Song) -> Text {
 fn part_lines(song: Song, part: Part, chords: [Text]) -> Text {
   proved require in_order(part.notes)
 
-  var lines = "{part.player.role.name.upper_ascii()}\n"
+  role = part.player.role.name.upper_ascii()
+  var lines = if part.player.name is some(name) { "{role} {name}\n" } else { "{role}\n" }
   for bar, names in chords {
     played = line_for(song, part, bar).words(song.bar_ticks())
     lines.add("{"{bar + 1}".pad_start(4)}  {names}  {played}\n")

@@ -1,0 +1,316 @@
+// What named players are given, from the song's text to their printed parts.
+import ./advice
+import ./arrange
+import ./samples { sample }
+import ./sheet
+import ./song { Song }
+
+fn class(bars: Str, settings: [Text]) -> Song {
+  sample(bars, samples.overridden(["cello pan: C3-G4"], settings))
+}
+
+fn printed(song: Song) -> Text { sheet.write(song, arrange.arrange(song)) }
+
+fn remarks(song: Song) -> List<Text> { advice.remarks(song, arrange.arrange(song)) }
+
+test "each named player is thinned and rolled for their own speed" {
+  song = class("| [C] E5 G5 [G7] F5 D5 | [C] C5:4 |", [
+    "title: Mixed Class",
+    "tempo: 126",
+    "strum: calypso",
+    "second player: beginner",
+    "cello player Zoe: 2",
+    "second player Mary-Ann: advanced",
+    "cello player Ben: beginner",
+    "cello player Sam2: advanced",
+  ])
+  expect printed(song) == """
+    Mixed Class
+    126 beats a minute, 4 in a bar, calypso strum
+
+    LEAD
+       1  C G7  E5 on 1, G5 on 2, F5 on 3, D5 on 4
+       2  C     C5 on 1 (roll 4)
+
+    SECOND
+       1  C G7  C4+E4 on 1& 2&, B3+F4 on 3&
+       2  C     C4+E4 on 1
+
+    SECOND Mary-Ann
+       1  C G7  C4+E4 on 1& 1a 2& 2a, B3+F4 on 3& 3a 4& 4a
+       2  C     C4+E4 on 1 (roll 4)
+
+    CELLO
+       1  C G7  E3+G3 on 1 1a 2&, D3+G3 on 3 3a 4&
+       2  C     E3+G3 on 1 (roll 4)
+
+    CELLO Zoe
+       1  C G7  E3+G3 on 1, D3+G3 on 3
+       2  C     E3+G3 on 1
+
+    CELLO Ben
+       1  C G7  E3+G3 on 1 1a, D3+G3 on 3 3a
+       2  C     E3+G3 on 1
+
+    CELLO Sam2
+       1  C G7  E3+G3 on 1 1a 2&, D3+G3 on 3 3a 4&
+       2  C     E3+G3 on 1 (roll 4)
+
+    BASS
+       1  C G7  C2 on 1, G2 on 2 3, B2 on 3a, D2 on 4&
+       2  C     C2 on 1 (roll 4)
+
+    """
+  expect remarks(song) == [
+    "second: thinned by 5 strokes to suit the player",
+    "cello Zoe: thinned by 4 strokes to suit the player",
+    "cello Ben: thinned by 2 strokes to suit the player",
+  ]
+}
+
+test "a named lead leaves out what their pan lacks, and the rest is thinned" {
+  bars = "| [C] E5:3/4 E5:1/4 G5:1/2 E5:1/4 D5:1/4 C5:1/4 D5:1/4 E5:1/4 F5:1/4 G5 "
+    + "| [G7] F#5:1/4 G5:1/4 F5:1/2 D5:1/4 F5:3/4 B4:2 | [C] C5:4 |"
+  song = class(bars, [
+    "title: Quick Tune",
+    "strum: held",
+    "lead player Ana: beginner",
+    "lead player Raj: beginner",
+    "lead pan Raj: C5 D5 E5 F5 G5 A5",
+  ])
+  expect printed(song) == """
+    Quick Tune
+    120 beats a minute, 4 in a bar, held strum
+
+    LEAD
+       1  C   E5 on 1 1a, G5 on 2, E5 on 2&, D5 on 2a, C5 on 3, D5 on 3e, E5 on 3&, F5 on 3a, G5 on 4
+       2  G7  F#5 on 1, G5 on 1e, F5 on 1&, D5 on 2, F5 on 2e, B4 on 3 (roll 2)
+       3  C   C5 on 1 (roll 4)
+
+    LEAD Ana
+       1  C   E5 on 1, G5 on 2, E5 on 2&, C5 on 3, E5 on 3&, G5 on 4
+       2  G7  F#5 on 1, F5 on 1& 2e, B4 on 3
+       3  C   C5 on 1
+
+    LEAD Raj
+       1  C   E5 on 1, G5 on 2, E5 on 2&, C5 on 3, E5 on 3&, G5 on 4
+       2  G7  F5 on 1& 2e
+       3  C   C5 on 1
+
+    SECOND
+       1  C   C4+E4 on 1 (roll 4)
+       2  G7  B3+F4 on 1 (roll 4)
+       3  C   C4+E4 on 1 (roll 4)
+
+    CELLO
+       1  C   E3+G3 on 1 (roll 4)
+       2  G7  D3+G3 on 1 (roll 4)
+       3  C   E3+G3 on 1 (roll 4)
+
+    BASS
+       1  C   C2 on 1 (roll 4)
+       2  G7  G2 on 1 (roll 4)
+       3  C   C2 on 1 (roll 4)
+
+    """
+  expect remarks(song) == [
+    "lead Ana: thinned by 6 strokes to suit the player",
+    "lead Raj: thinned by 6 strokes to suit the player",
+    "lead Raj: leaves out B4, F#5, as the pan lacks the notes",
+  ]
+}
+
+test "a named player's notes move onto their own pan" {
+  song = class("| [C] E5:4 | [F] F5:4 | [G7] D5:4 | [Eb/F] Eb5:2 [Abm/D] Eb5:2 | [C] C5:4 |", [
+    "title: Small Pans",
+    "tempo: 100",
+    "strum: held",
+    "second pan Kit: C4 D4 F4 F#4 G4 A4",
+    "second player Kit: intermediate",
+    "cello player Ben: beginner",
+    "cello pan Ben: G3 A3 C4 D4 E4",
+    "cello player Eve: advanced",
+    "cello pan Eve: C3 F3 E4 C5",
+  ])
+  expect printed(song) == """
+    Small Pans
+    100 beats a minute, 4 in a bar, held strum
+
+    LEAD
+       1  C           E5 on 1 (roll 4)
+       2  F           F5 on 1 (roll 4)
+       3  G7          D5 on 1 (roll 4)
+       4  Eb/F Abm/D  Eb5 on 1 (roll 2) 3 (roll 2)
+       5  C           C5 on 1 (roll 4)
+
+    SECOND
+       1  C           C4+G4 on 1 (roll 4)
+       2  F           C4+A4 on 1 (roll 4)
+       3  G7          D4+G4 on 1 (roll 4)
+       4  Eb/F Abm/D  Eb4+G4 on 1 (roll 2), Eb4+Ab4 on 3 (roll 2)
+       5  C           E4+G4 on 1 (roll 4)
+
+    SECOND Kit
+       1  C           C4+G4 on 1 (roll 4)
+       2  F           C4+A4 on 1 (roll 4)
+       3  G7          D4+G4 on 1 (roll 4)
+       4  Eb/F Abm/D  G4 on 1 (roll 2)
+       5  C           G4 on 1 (roll 4)
+
+    CELLO
+       1  C           E3+C4 on 1 (roll 4)
+       2  F           F3+C4 on 1 (roll 4)
+       3  G7          F3+B3 on 1 (roll 4)
+       4  Eb/F Abm/D  Eb3+Bb3 on 1 (roll 2), Eb3+B3 on 3 (roll 2)
+       5  C           E3+C4 on 1 (roll 4)
+
+    CELLO Ben
+       1  C           C4+E4 on 1
+       2  F           A3+C4 on 1
+       3  G7          G3+D4 on 1
+       4  Eb/F Abm/D  G3 on 1
+       5  C           C4+E4 on 1
+
+    CELLO Eve
+       1  C           C3 on 1 (roll 4)
+       2  F           C3+F3 on 1 (roll 4)
+       3  G7          F3 on 1 (roll 4)
+       4  Eb/F Abm/D  rest
+       5  C           C3 on 1 (roll 4)
+
+    BASS
+       1  C           C2 on 1 (roll 4)
+       2  F           F2 on 1 (roll 4)
+       3  G7          G2 on 1 (roll 4)
+       4  Eb/F Abm/D  F2 on 1 (roll 2), D2 on 3 (roll 2)
+       5  C           C2 on 1 (roll 4)
+
+    """
+  expect remarks(song) == [
+    "second Kit: rests during Abm/D, as the pan lacks the notes",
+    "cello Ben: rests during Abm/D, as the pan lacks the notes",
+    "cello Eve: rests during Eb/F, Abm/D, as the pan lacks the notes",
+  ]
+}
+
+test "a named bass keeps the bass line's rhythm, and may play a slash note" {
+  song = class("| [C] E5:4 | [D7] D5:1/2 [G/B] D5:7/2 | [Am/F#] E5:4 | [C] C5:4 |", [
+    "title: Two Basses",
+    "tempo: 126",
+    "strum: calypso",
+    "bass player Lee: 2",
+    "bass pan Lee: D2 G2 B2 C3",
+    "bass player Jo: advanced",
+    "bass pan Jo: F#2 G2 A2 C3 D3",
+  ])
+  expect printed(song) == """
+    Two Basses
+    126 beats a minute, 4 in a bar, calypso strum
+
+    LEAD
+       1  C       E5 on 1 (roll 4)
+       2  D7 G/B  D5 on 1 1& (roll 7/2)
+       3  Am/F#   E5 on 1 (roll 4)
+       4  C       C5 on 1 (roll 4)
+
+    SECOND
+       1  C       C4+G4 on 1& 1a 2& 2a 3& 3a 4& 4a
+       2  D7 G/B  C4+F#4 on 1, B3+G4 on 1& 1a 2& 2a 3& 3a 4& 4a
+       3  Am/F#   C4+A4 on 1& 1a 2& 2a 3& 3a 4& 4a
+       4  C       C4+G4 on 1 (roll 4)
+
+    CELLO
+       1  C       E3+G3 on 1 1a 2& 3 3a 4&
+       2  D7 G/B  D3+A3 on 1, D3+B3 on 1a 2& 3 3a 4&
+       3  Am/F#   E3+C4 on 1 1a 2& 3 3a 4&
+       4  C       E3+C4 on 1 (roll 4)
+
+    BASS
+       1  C       C2 on 1, G2 on 2, C2 on 3, E2 on 3a, G2 on 4&
+       2  D7 G/B  D2 on 1, B2 on 1&, D3 on 2, B2 on 3 3a, D3 on 4&
+       3  Am/F#   F#2 on 1, E2 on 2, F#2 on 3, C2 on 3a, E2 on 4&
+       4  C       C2 on 1 (roll 4)
+
+    BASS Lee
+       1  C       C3 on 1 3
+       2  D7 G/B  D2 on 1, B2 on 3
+       3  Am/F#   C3 on 1 3
+       4  C       C3 on 1
+
+    BASS Jo
+       1  C       C3 on 1, G2 on 2, C3 on 3, G2 on 3a 4&
+       2  D7 G/B  D3 on 1 1& 2 3 3a 4&
+       3  Am/F#   F#2 on 1 2 3, C3 on 3a, F#2 on 4&
+       4  C       C3 on 1 (roll 4)
+
+    """
+  expect remarks(song) == ["bass Lee: thinned by 10 strokes to suit the player"]
+}
+
+test "a named player makes up for thinning, and plays a chord that the unnamed one sits out" {
+  song = class("| [Csus4] F5:1/2 [C] E5:3 [F] F5:1/2 | ~:4 | [Bm] D5:3 [G7] D5 | [C] C5:4 |", [
+    "title: Slow Friends",
+    "tempo: 126",
+    "strum: held",
+    "lead player: beginner",
+    "cello pan: C3 E3 G3 A3 F3",
+    "cello player Ben: beginner",
+    "cello pan Ben: C3-G4",
+    "lead player Ana: intermediate",
+    "second player Kit: 1",
+  ])
+  expect printed(song) == """
+    Slow Friends
+    126 beats a minute, 4 in a bar, held strum
+
+    LEAD
+       1  Csus4 C F  F5 on 1, E5 on 1&, F5 on 4&
+       2  F          let ring
+       3  Bm G7      D5 on 1 4
+       4  C          C5 on 1
+
+    LEAD Ana
+       1  Csus4 C F  F5 on 1, E5 on 1& (roll 3), F5 on 4& (roll 9/2)
+       2  F          keep rolling
+       3  Bm G7      D5 on 1 (roll 3) 4
+       4  C          C5 on 1 (roll 4)
+
+    SECOND
+       1  Csus4 C F  C4+F4 on 1, C4+E4 on 1& (roll 3), C4+F4 on 4&
+       2  F          C4+F4 on 1 (roll 4)
+       3  Bm G7      B3+D4 on 1 (roll 3), B3+F4 on 4
+       4  C          C4+E4 on 1 (roll 4)
+
+    SECOND Kit
+       1  Csus4 C F  C4+F4 on 1 4&
+       2  F          let ring
+       3  Bm G7      B3+D4 on 1
+       4  C          C4+E4 on 1
+
+    CELLO
+       1  Csus4 C F  C3+G3 on 1 1& (roll 3), C3+A3 on 4&
+       2  F          C3+A3 on 1 (roll 4)
+       3  Bm G7      G3 on 4
+       4  C          E3+G3 on 1 (roll 4)
+
+    CELLO Ben
+       1  Csus4 C F  C3+G3 on 1 2, C3+A3 on 4&
+       2  F          let ring
+       3  Bm G7      D3 on 1, G3 on 4
+       4  C          E3+G3 on 1
+
+    BASS
+       1  Csus4 C F  C2 on 1 1& (roll 3), F2 on 4&
+       2  F          F2 on 1 (roll 4)
+       3  Bm G7      B2 on 1 (roll 3), G2 on 4
+       4  C          C2 on 1 (roll 4)
+
+    """
+  expect remarks(song) == [
+    "lead: the melody is kept, but is too fast for the player in bar 1; it fits at tempo 120",
+    "second Kit: thinned by 3 strokes to suit the player",
+    "second Kit: misses C in bar 1, G7 in bar 3, as the player has no time",
+    "cello: rests during Bm, as the pan lacks the notes",
+    "cello Ben: thinned by 1 stroke to suit the player",
+  ]
+}
