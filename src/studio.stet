@@ -4,7 +4,7 @@ import ./band { Role }
 import ./note { ticks_per_beat }
 import ./song { Song }
 import ./tone
-import ./track { Track, sample_at }
+import ./track { Tones, Track, sample_at }
 import ./wav { SampleCount }
 
 pub type Mix = band | featuring(Role)
@@ -62,7 +62,8 @@ pub fn Studio.new(song: Song, parts: Arrangement) -> Studio {
   from = sample_at(entry, song.tempo)
   to = sample_at(song.tune.length, song.tempo) + track.release
   length = SampleCount.of(count_in.size + to - from) else fail TooLong {}
-  tracks = Role.all.map(role => Track(parts.part(role).strokes, song.tempo))
+  var tones: Tones = Map()
+  tracks = Role.all.map(role => Track(parts.part(role).strokes, song.tempo, edit tones))
   Studio { tracks, count_in, from, to, length }
 }
 

@@ -75,7 +75,8 @@ test "a recording is the four parts' strokes, from the first entry to the last n
   mix = each(all_mixes())
   var expected = List.filled(144 * 375 + 11_025, 0.0)
   for role in Role.all {
-    Track(parts.part(role).strokes, 294).add_to(edit expected, 0, mix.level(role))
+    var tones: Tones = Map()
+    Track(parts.part(role).strokes, 294, edit tones).add_to(edit expected, 0, mix.level(role))
   }
 
   gain = 0.9 / loudest(expected)

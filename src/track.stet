@@ -19,8 +19,11 @@ const restrike = sample_rate / 200
 // One pitch of one stroke. It sounds from `start`, and fades from `fade` to nothing at `stop`.
 data Ring { pitch: Pitch, start: Int, fade: Int, stop: Int, gain: F64 }
 
+// The sound of each pitch. One is slow to make and can take a megabyte, so the tracks share them.
+pub type Tones = Map<Pitch, Frozen<List<F64>>>
+
 // The rings are in order of their starts, and none lasts longer than `longest`.
-pub type Track { rings: List<Ring>, tones: Map<Pitch, List<F64>>, longest: Int }
+pub type Track { rings: List<Ring>, tones: Tones, longest: Int }
 
 fn force(stroke: Stroke) -> F64 {
   if stroke.is_repeat { 0.65 } else if stroke.at % ticks_per_beat == 0 { 1.0 } else { 0.85 }
@@ -56,7 +59,8 @@ pub spec fn Track.plays(self, strokes: [Stroke], tempo: Tempo) -> Bool {
   sounds_all(@rings, strokes, 0, tempo) and sounds_only(@rings, strokes, tempo)
 }
 
-pub fn Track.new(strokes: [Stroke], tempo: Tempo) -> Track {
+// Adds any tones that it makes to `made`.
+pub fn Track.new(strokes: [Stroke], tempo: Tempo, edit made: Tones) -> Track {
   claim result.plays(strokes, tempo)
 
   var track = Track { rings: [], tones: Map(), longest: 0 }, next_start = Map<Pitch, Int>()
@@ -69,7 +73,7 @@ pub fn Track.new(strokes: [Stroke], tempo: Tempo) -> Track {
       invariant sounds_all(track.rings, strokes, at + 1, tempo)
       invariant every done in 0..stick { sounds(track.rings, stroke, pitches[done], tempo) }
 
-      length = track.tones.get_or_insert_by(pitch, () => tone.pan(pitch)).size
+      length = made.get_or_insert_by(pitch, () => Frozen.of(tone.pan(pitch))).value.size
       var fade = sample_at(stroke.end, tempo), stop = fade + release
       if next_start.get(pitch) is some(again) and again + restrike < stop {
         fade = min(fade, again)
@@ -84,6 +88,7 @@ pub fn Track.new(strokes: [Stroke], tempo: Tempo) -> Track {
   }
 
   track.rings.reverse()
+  track.tones = made
   track
 }
 
@@ -93,7 +98,7 @@ pub fn Track.add_to(self, edit block: [F64], from: Int, level: F64) {
   first = @rings.partition_point(ring => ring.start + @longest <= from)
   after = @rings.partition_point(ring => ring.start < to)
   for ring in @rings[first..after] {
-    samples = @tones.get(ring.pitch) else panic("each ring's tone was made with it")
+    samples = (@tones.get(ring.pitch) else panic("each ring's tone was made with it")).value
     for at in max(from, ring.start)..min(to, ring.stop) {
       left = if at <= ring.fade { 1.0 } else { F64(ring.stop - at) / F64(ring.stop - ring.fade) }
       block[at - from] += samples[at - ring.start] * ring.gain * level * left * left

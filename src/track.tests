@@ -2,7 +2,10 @@ import ./listen { loudest, strength }
 import ./note { Grip, Note }
 
 // At 120 beats a minute, 48 ticks are a second.
-fn track_of(notes: [Note]) -> Track { Track(roll.play(notes, 120, 12), 120) }
+fn track_of(notes: [Note]) -> Track {
+  var made: Tones = Map()
+  Track(roll.play(notes, 120, 12), 120, edit made)
+}
 
 fn sound(track: Track, from: Int, to: Int) -> List<F64> {
   var block = List.filled(to - from, 0.0)
@@ -36,6 +39,15 @@ test "the sound is the same however it's cut into blocks" {
   ])
   cut = each(1, 5512, 5513, 30_000, 60_000)
   expect sound(track, 0, cut) + sound(track, cut, 70_000) == sound(track, 0, 70_000)
+}
+
+test "a track sounds the same with tones that another track made" {
+  notes = [Note { start: 0, end: 12, grip: Grip { low: 108, high: 112 } }]
+  others = [Note { start: 6, end: 96, grip: Grip { low: 112, high: 115 } }]
+  var made: Tones = Map()
+  _ = Track(roll.play(others, 120, 12), 120, edit made)
+  track = Track(roll.play(notes, 120, 12), 120, edit made)
+  expect made.size == 3 and sound(track, 0, 30_000) == sound(track_of(notes), 0, 30_000)
 }
 
 // One sample of a track, worked out from all of its strokes. Each note rings until it's struck
@@ -86,7 +98,8 @@ test "any stretch of a track agrees with a plain model" (
   }
 
   strokes = roll.play(notes, tempo, 12)
-  track = Track(strokes, tempo)
+  var made: Tones = Map()
+  track = Track(strokes, tempo, edit made)
   tones = Map.of([Pitch(112), 119], struck => (struck, tone.pan(struck)))
   for at in 0..end * 110_250 / tempo + 12_000 by 211 {
     expect sound(track, at, at + 1)[0].is_near(plain_sample(strokes, tempo, tones, at), 0.000_001)
