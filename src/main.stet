@@ -75,15 +75,14 @@ fn save_files(recorder: Studio, pages: [Page], options: Options) {
   folder = options.folder.path()
   io.make_folders(folder)
   _lock = io.lock("{folder}/")  // Two runs at once mustn't leave some files from each.
-  mixes = studio.all_mixes()
-  for name in mixes.map(mix => mix.file_name()) + pages.map(page => page.file_name) {
+  for name in recorder.mixes.map(mix => mix.file_name) + pages.map(page => page.file_name) {
     if io.is_same_file(options.song.path(), "{folder}/{name}") {
       fail Stop { code: cannot_start, message: "{name} would overwrite the song" }
     }
   }
 
-  for mix in mixes {
-    io.save_with("{folder}/{mix.file_name()}", add => recorder.record(mix, add))
+  for mix in recorder.mixes {
+    io.save_with("{folder}/{mix.file_name}", add => recorder.record(mix, add))
   }
 
   for page in pages {

@@ -3,8 +3,7 @@ import server/scenarios {
   CommandResult, check_concurrent, main_host, read_file, read_file_bytes, run_command, write_file,
 }
 import ./band { Role }
-import ./samples { sample, song_text }
-import ./studio { Mix }
+import ./samples { recording, sample, song_text }
 
 fn with_song(text: Str, scene: fn()) {
   scenarios.run(main, autostart: false, files: [("song", text)], scene)
@@ -52,20 +51,12 @@ const tiny_band: List<Text> = [
 ]
 
 test "each file has the mix that it's named for" with scenarios {
-  song = sample("| [C] G8 |", tiny_band)
-  recorder = Studio(song, arrange.arrange(song))
-  with_song(song_text("| [C] G8 |", tiny_band), () => {
+  settings = tiny_band + ["cello player Ben: 1", "cello pan Ben: C8"]
+  song = sample("| [C] G8 |", settings)
+  with_song(song_text("| [C] G8 |", settings), () => {
     expect run_command("song out").exit_code == 0
-    for (name, mix) in [
-      ("band", Mix.band),
-      ("lead", :featuring(:lead)),
-      ("second", :featuring(:second)),
-      ("cello", :featuring(:cello)),
-      ("bass", :featuring(:bass)),
-    ] {
-      var expected = List<u8>()
-      recorder.record(mix, piece => expected.extend(piece))
-      expect read_file_bytes("out/{name}.wav") == expected
+    for name in ["band", "lead", "second", "cello", "cello-Ben", "bass"] {
+      expect read_file_bytes("out/{name}.wav") == recording(song, "{name}.wav")
     }
   })
 }
@@ -191,7 +182,7 @@ test "a wrong command is refused" with scenarios {
 }
 
 test "a recording or a page never replaces the song" with scenarios {
-  name = each("bass.wav", "bass.txt", "cello-Ben.txt")
+  name = each("bass.wav", "bass.txt", "cello-Ben.wav", "cello-Ben.txt")
   text = short_song + "cello player Ben: beginner\n"
   with_song("", () => {
     write_file("out/{name}", text)

@@ -1,7 +1,9 @@
 // Songs for the tests.
+import ./arrange
 import ./band { Speed }
 import ./pitch { Pitch }
 import ./song { Song }
+import ./studio { Studio }
 
 const usual_settings: List<Text> = [
   "tempo: 120",
@@ -27,6 +29,15 @@ pub fn overridden(usual: [Text], settings: [Text]) -> List<Text> {
 
 pub fn sample(bars: Str, settings: [Text] = []) -> Song {
   song.parse(song_text(bars, settings)) catch e { panic("{e.message}") }
+}
+
+pub fn recording(song: Song, file_name: Str) -> List<u8> {
+  recorder = Studio(song, arrange.arrange(song))
+  mix = recorder.mixes.first_where(each => each.file_name == file_name)
+    else panic("there's no {file_name}")
+  var file = List<u8>()
+  recorder.record(mix, piece => file.extend(piece))
+  file
 }
 
 // Each chord's notes are spelled out here, apart from the program's own reading of its name.

@@ -1,18 +1,21 @@
 // Mixes the parts into recordings: one of the band, and one that features each player.
-import ./arrange { Arrangement }
+import ./arrange { Arrangement, Part }
 import ./band { Role }
 import ./note { ticks_per_beat }
-import ./song { Song }
+import ./song { Song, Tempo }
 import ./tone
 import ./track { Tones, Track, sample_at }
 import ./wav { SampleCount }
 
-pub type Mix = band | featuring(Role)
+// One player in a recording. `track` is the position of their track, and of their part.
+data Channel { track: Int, level: F64 }
 
-pub fn all_mixes() -> List<Mix> { [Mix.band] + Role.all.map(role => Mix.featuring(role)) }
-
-pub fn Mix.file_name(self) -> Text {
-  if self is :featuring(role) { "{role.name}.wav" } else { "band.wav" }
+// One recording. It's the count-in, and then its channels from the tick `entry` on.
+pub type Mix {
+  pub readonly file_name: Text,
+  channels: List<Channel>,
+  entry: Int,
+  length: SampleCount,
 }
 
 // The inner parts play two notes at a time, and belong behind the tune.
@@ -23,10 +26,25 @@ table band_level(role: Role) -> F64 {
   :bass   => 0.6
 }
 
-// The others stay loud enough to play along with.
-fn Mix.level(self, role: Role) -> F64 {
-  :featuring(featured) = self else return band_level(role)
-  if role == featured { 1.0 } else { 0.25 * band_level(role) }
+// The named players in each role share half of its level.
+fn whole_band(parts: [Part]) -> List<Channel> {
+  sharers = Role.all.map(
+    role => parts.count(part => part.player.role == role and part.player.name is not none)
+  )
+  List.filled_by(parts.size, at => {
+    player = parts[at].player
+    share = if player.name is none { 1.0 } else { 0.5 / F64(sharers[Int(player.role)]) }
+    Channel { track: at, level: share * band_level(player.role) }
+  })
+}
+
+// One player, with the unnamed players of the other roles, who stay loud enough to play along with.
+fn featuring(featured: Int, own_role: Role) -> List<Channel> {
+  Role.all.map(role => if role == own_role {
+    Channel { track: featured, level: 1.0 }
+  } else {
+    Channel { track: Int(role), level: 0.25 * band_level(role) }
+  })
 }
 
 // The loudest sample of a recording, as a share of the loudest that a WAV file can hold.
@@ -37,44 +55,59 @@ const block_size = 16_384
 // The song is longer than a WAV file can be.
 pub data TooLong {}
 
-// A recording is the count-in, and then the tracks from sample `from` up to `to`.
+// Only a player who's in a recording can end its count-in.
+fn Mix.new(name: Str, take channels: List<Channel>, song: Song, parts: [Part]) -> Mix {
+  var entry = song.bar_ticks()
+  for channel in channels {
+    if parts[channel.track].strokes.first() is some(first) { entry = min(entry, first.at) }
+  }
+
+  count_in = sample_at(song.bar_ticks() + entry, song.tempo)
+  music = end_of(song) - sample_at(entry, song.tempo)
+  length = SampleCount.of(count_in + music) else fail TooLong {}
+  Mix { file_name: "{name}.wav", channels, entry, length }
+}
+
+fn end_of(song: Song) -> Int { sample_at(song.tune.length, song.tempo) + track.release }
+
+// The unnamed players' tracks come first, in their roles' order. Every recording stops at sample
+// `to`.
 pub type Studio {
+  pub readonly mixes: List<Mix>,
   tracks: List<Track>,
-  count_in: List<F64>,
-  from: Int,
+  tempo: Tempo,
+  bar_ticks: Int,
   to: Int,
-  length: SampleCount,
 }
 
 pub fn Studio.new(song: Song, parts: Arrangement) -> Studio {
   claim if succeeds {
-    result.tracks.size == 4 and every role: Role {
-      result.tracks[Int(role)].plays(parts.part(role).strokes, song.tempo)
-    }
+    result.tracks.size == 4 + parts.named.size
+      and every role: Role {
+        result.tracks[Int(role)].plays(parts.part(role).strokes, song.tempo)
+      }
+      and every at, part in parts.named { result.tracks[4 + at].plays(part.strokes, song.tempo) }
   }
 
-  var entry = song.bar_ticks()
-  for role in Role.all {
-    if parts.part(role).strokes.first() is some(first) { entry = min(entry, first.at) }
+  players = Role.all.map(role => copy parts.part(role)) + parts.named
+  var mixes: List<Mix> = [Mix("band", whole_band(players), song, players)]
+  for at, part in players {
+    mixes.push(Mix(part.player.label("-"), featuring(at, part.player.role), song, players))
   }
 
-  count_in = count_in_for(song, entry)
-  from = sample_at(entry, song.tempo)
-  to = sample_at(song.tune.length, song.tempo) + track.release
-  length = SampleCount.of(count_in.size + to - from) else fail TooLong {}
   var tones: Tones = Map()
-  tracks = Role.all.map(role => Track(parts.part(role).strokes, song.tempo, edit tones))
-  Studio { tracks, count_in, from, to, length }
+  tracks = players.map(part => Track(part.strokes, song.tempo, edit tones))
+  Studio { mixes, tracks, tempo: song.tempo, bar_ticks: song.bar_ticks(), to: end_of(song) }
 }
 
 // A bar of clicks, so that a player can come in on time. If the song's first bar starts with a
 // rest, they go on until the tick at which somebody enters.
-fn count_in_for(song: Song, entry: Int) -> List<F64> {
+fn Studio.count_in(self, entry: Int) -> List<F64> {
   var samples = List<F64>()
-  end = song.bar_ticks() + entry
+  end = @bar_ticks + entry
   for tick in 0..end by ticks_per_beat {
-    next = sample_at(min(tick + ticks_per_beat, end), song.tempo)
-    samples += tone.click(tick % song.bar_ticks() == 0)
+    next = sample_at(min(tick + ticks_per_beat, end), @tempo)
+    samples += tone.click(tick % @bar_ticks == 0)
     samples.truncate(next)
     samples.grow_to(next, 0.0)
   }
@@ -83,9 +116,12 @@ fn count_in_for(song: Song, entry: Int) -> List<F64> {
 }
 
 fn Studio.each_block<E>(self, mix: Mix, use: fn([F64]) fails E) {
-  for from in @from..@to by block_size {
+  for from in sample_at(mix.entry, @tempo)..@to by block_size {
     var block = List.filled(min(block_size, @to - from), 0.0)
-    for role in Role.all { @tracks[Int(role)].add_to(edit block, from, mix.level(role)) }
+    for channel in mix.channels {
+      @tracks[channel.track].add_to(edit block, from, channel.level)
+    }
+
     use(block)
   }
 }
@@ -98,7 +134,7 @@ pub fn Studio.record<E>(self, mix: Mix, add: fn([u8]) fails E) {
   })
 
   gain = if peak > 0.0 { full_volume / peak } else { 1.0 }
-  add(wav.header(@length))
-  add(wav.encode(@count_in, click_volume))
+  add(wav.header(mix.length))
+  add(wav.encode(@count_in(mix.entry), click_volume))
   @each_block(mix, block => add(wav.encode(block, gain)))
 }

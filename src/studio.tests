@@ -1,10 +1,11 @@
 import ./listen { loudest, strength }
-import ./samples { sample }
+import ./samples { overridden, recording, sample }
+
+const five_mixes: List<Text> = ["band", "lead", "second", "cello", "bass"]
 
 // Records a song, and returns the file's samples.
-fn recorded(song: Song, mix: Mix) -> List<F64> {
-  var file = List<u8>()
-  Studio(song, arrange.arrange(song)).record(mix, piece => file.extend(piece))
+fn recorded(song: Song, name: Str) -> List<F64> {
+  file = recording(song, "{name}.wav")
   expect file.le32(40) == u32(file.size - 44)
   List.filled_by(
     (file.size - 44) / 2,
@@ -13,7 +14,7 @@ fn recorded(song: Song, mix: Mix) -> List<F64> {
 }
 
 test "clicks count a bar and the rest before a pickup, and then the tune is on time" {
-  samples = recorded(sample("| r A4 |", ["beats: 2"]), each(all_mixes()))
+  samples = recorded(sample("| r A4 |", ["beats: 2"]), each(five_mixes))
   expect samples.size == 2 * 44_100 + 11_025
   for beat in samples[..66_150].chunks(22_050) {
     expect loudest(beat[..1000]) > 0.1 and loudest(beat[4000..]) == 0.0
@@ -34,7 +35,7 @@ const hertz = [880.0, 392.0, 164.81, 65.41]
 test "a player's own part stands out, and the others can still be heard" {
   song = sample("| [C] A5 |", one_note_pans + ["beats: 1"])
   featured = each(Role.all)
-  samples = recorded(song, :featuring(featured))[22_050..44_100]
+  samples = recorded(song, featured.name)[22_050..44_100]
   own = strength(samples, hertz[Int(featured)])
   for other in Role.all.filter(role => role != featured) {
     expect own / 30.0 < strength(samples, hertz[Int(other)]) < own / 2.5
@@ -42,7 +43,7 @@ test "a player's own part stands out, and the others can still be heard" {
 }
 
 test "the band's recording has every player, with the tune in front" {
-  samples = recorded(sample("| [C] A5 |", one_note_pans + ["beats: 1"]), :band)[22_050..44_100]
+  samples = recorded(sample("| [C] A5 |", one_note_pans + ["beats: 1"]), "band")[22_050..44_100]
   lead = strength(samples, hertz[0])
   for backing in hertz[1..] { expect lead / 3.0 < strength(samples, backing) < lead }
 }
@@ -50,7 +51,7 @@ test "the band's recording has every player, with the tune in front" {
 test "in every recording a roll keeps its note sounding, while a beginner's dies away" {
   beginner = each(Role.second, Role.bass)
   settings = one_note_pans + ["beats: 2", "tempo: 60", "{beginner.name} player: beginner"]
-  samples = recorded(sample("| [C] A5:2 |", settings), each(all_mixes()))[88_200..176_400]
+  samples = recorded(sample("| [C] A5:2 |", settings), each(five_mixes))[88_200..176_400]
   for role in Role.all {
     early = strength(samples.first_items(11_025), hertz[Int(role)])
     late = strength(samples.last_items(11_025), hertz[Int(role)])
@@ -64,19 +65,21 @@ test "a beginner's chord that comes in just before the bar line is still heard a
   song = sample("| r:3/2 [C] r:1/2 | r:2 | [NC] r:2 |", one_note_pans + settings)
 
   // A beat is 21,000 samples, and this is the second beat of bar 2.
-  samples = recorded(song, :featuring(role))[105_000..126_000]
+  samples = recorded(song, role.name)[105_000..126_000]
   expect strength(samples, hertz[Int(role)]) > 0.01
 }
 
-test "a recording is the four parts' strokes, from the first entry to the last note's fading" {
-  // The band comes in before the tune, and at this tempo a tick is 375 samples.
-  song = sample("| r [C] r E5:1/2 G5:1/2 | [G7] D5:3 |", ["beats: 3", "tempo: 294"])
-  parts = arrange.arrange(song)
-  mix = each(all_mixes())
+// The band comes in before the tune, and at this tempo a tick is 375 samples.
+fn two_bars(named: [Text]) -> Song {
+  sample("| r [C] r E5:1/2 G5:1/2 | [G7] D5:3 |", ["beats: 3", "tempo: 294"] + named)
+}
+
+// There's a level for each part, in the order in which they're printed.
+fn expect_mix(song: Song, mix: Str, levels: [F64]) {
   var expected = List.filled(144 * 375 + 11_025, 0.0)
-  for role in Role.all {
-    var tones: Tones = Map()
-    Track(parts.part(role).strokes, 294, edit tones).add_to(edit expected, 0, mix.level(role))
+  var tones: Tones = Map()
+  for at, part in arrange.arrange(song).everyone() {
+    Track(part.strokes, 294, edit tones).add_to(edit expected, 0, levels[at])
   }
 
   gain = 0.9 / loudest(expected)
@@ -85,8 +88,58 @@ test "a recording is the four parts' strokes, from the first entry to the last n
   for at in 24 * 375..samples.size { expect samples[at].is_near(gain * expected[at], 0.0001) }
 }
 
+test "a recording is the four parts' strokes, from the first entry to the last note's fading" {
+  (mix, levels) = each(
+    ("band", [1.0, 0.35, 0.3, 0.6]),
+    ("lead", [1.0, 0.0875, 0.075, 0.15]),
+    ("second", [0.25, 1.0, 0.075, 0.15]),
+    ("cello", [0.25, 0.0875, 1.0, 0.15]),
+    ("bass", [0.25, 0.0875, 0.075, 1.0]),
+  )
+  expect_mix(two_bars([]), mix, levels)
+}
+
+test "the band has every named player, and a player's own recording has no other" {
+  song = two_bars([
+    "cello player Ben: 4",
+    "cello pan Ben: C6-C7",
+    "lead player Ana: 4",
+    "cello player Eve: 30",
+    "cello pan Eve: C7-C8",
+  ])
+
+  // These are for the lead, Ana, the second, the cello, Ben, Eve and the bass.
+  (mix, levels) = each(
+    ("band", [1.0, 0.5, 0.35, 0.3, 0.075, 0.075, 0.6]),
+    ("cello", [0.25, 0.0, 0.0875, 1.0, 0.0, 0.0, 0.15]),
+    ("cello-Ben", [0.25, 0.0, 0.0875, 0.0, 1.0, 0.0, 0.15]),
+    ("cello-Eve", [0.25, 0.0, 0.0875, 0.0, 0.0, 1.0, 0.15]),
+    ("lead-Ana", [0.0, 1.0, 0.0875, 0.075, 0.0, 0.0, 0.15]),
+  )
+  expect_mix(song, mix, levels)
+}
+
+test "the clicks go on until somebody who's in that recording enters" {
+  // Only Ben has a note for beat 1, and Ana lacks the melody's note on beat 2.
+  settings = overridden(one_note_pans, [
+    "beats: 3",
+    "cello player Ben: 4",
+    "cello pan Ben: F#3",
+    "lead player Ana: 4",
+    "lead pan Ana: C5",
+  ])
+  song = sample("| [F#] r A5 r |", settings)
+  (mix, entry) = each(("band", 0), ("cello-Ben", 0), ("cello", 1), ("bass", 1), ("lead-Ana", 3))
+  beats = recorded(song, mix)[66_150..132_300].chunks(22_050).map(beat => copy beat)
+  for beat in beats[..entry] {
+    expect loudest(beat[..1000]) > 0.1 and loudest(beat[4000..]) == 0.0
+  }
+
+  if entry < 3 { expect loudest(beats[entry][4000..]) > 0.1 }
+}
+
 test "the clicks stop after a song's first bar, and each bar's first is the higher" {
-  samples = recorded(sample("| r:2 | r A4 |", ["beats: 2"]), :band)
+  samples = recorded(sample("| r:2 | r A4 |", ["beats: 2"]), "band")
   for beat, click in samples[..88_200].chunks(22_050).list() {
     expect (strength(click[..1000], 1600.0) > strength(click[..1000], 1200.0)) == (beat % 2 == 0)
     expect loudest(click) > 0.1
@@ -96,20 +149,20 @@ test "the clicks stop after a song's first bar, and each bar's first is the high
 }
 
 test "a pickup between two clicks is on time" {
-  samples = recorded(sample("| r:1/2 A4:1/2 |", ["beats: 1"]), :band)
+  samples = recorded(sample("| r:1/2 A4:1/2 |", ["beats: 1"]), "band")
   expect samples.size == 44_100 + 11_025
   expect loudest(samples[27_000..33_076]) == 0.0 and loudest(samples[33_076..33_125]) > 0.05
 }
 
 test "a song of rests is silent after its clicks" {
-  expect loudest(recorded(sample("| r | r |", ["beats: 1"]), :band)[44_100..]) == 0.0
+  expect loudest(recorded(sample("| r | r |", ["beats: 1"]), "band")[44_100..]) == 0.0
 }
 
 test "a song that no WAV file can hold is refused" {
   // Each bar lasts 48 seconds, and so does the count-in.
   slow: List<Text> = ["tempo: 20", "beats: 16"]
   longest = sample("| r:16 ".repeat(1013), slow)
-  expect Studio(longest, arrange.arrange(longest)).length == 1014 * 48 * 44_100 + 11_025
+  expect Studio(longest, arrange.arrange(longest)).mixes[0].length == 1014 * 48 * 44_100 + 11_025
   longer = sample("| r:16 ".repeat(1014), slow)
   expect Studio(longer, arrange.arrange(longer)) fails TooLong {}
 }
