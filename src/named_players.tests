@@ -1,9 +1,12 @@
 // What named players are given, from the song's text to their printed parts.
 import ./advice
 import ./arrange
-import ./samples { sample }
+import ./band { Role, Speed }
+import ./pitch
+import ./rhythm { Style }
+import ./samples { Harmony, recording, sample }
 import ./sheet
-import ./song { Song }
+import ./song { Song, Tempo }
 
 fn class(bars: Str, settings: [Text]) -> Song {
   sample(bars, samples.overridden(["cello pan: C3-G4"], settings))
@@ -313,4 +316,115 @@ test "a named player makes up for thinning, and plays a chord that the unnamed o
     "cello: rests during Bm, as the pan lacks the notes",
     "cello Ben: thinned by 1 stroke to suit the player",
   ]
+}
+
+test "a named player never changes another's recording, even by coming in first" {
+  // Only Ben has a note for the first chord.
+  others: List<Text> = [
+    "tempo: 280",
+    "beats: 2",
+    "strum: held",
+    "lead pan: G8",
+    "second pan: C8",
+    "cello pan: G7",
+    "bass pan: E7",
+    "cello player Eve: 4",
+    "lead player Ana: 4",
+  ]
+  bars = "| [F#] r [C] G8 |"
+  without_ben = class(bars, others)
+  with_ben = class(bars, ["cello player Ben: 12", "cello pan Ben: F#7"] + others)
+  for name in ["lead", "lead-Ana", "second", "cello", "cello-Eve", "bass"] {
+    expect recording(with_ben, "{name}.wav") == recording(without_ben, "{name}.wav")
+  }
+
+  expect recording(with_ben, "band.wav") != recording(without_ben, "band.wav")
+}
+
+// The rest of this file draws whole classes. Their pans are small, so that they often lack notes.
+
+type Step = Int where 0 <= it < 30
+type Ticks = Int where 1 <= it < 96
+data Child { role: Role, pan: [Step; 4], speed: Speed }
+data Bar { first: Harmony, second: Harmony, change: Ticks, notes: [Step; 2] }
+
+data Lesson {
+  bars: [Bar; 3],
+  tempo: Tempo,
+  style: Style,
+  unnamed_pan: [Step; 3],
+  children: [Child; 5],
+}
+
+fn names_from_c4(steps: [Step]) -> Text { steps.map(step => pitch.name(60 + step)).join(" ") }
+
+// The song, with just the children in these positions.
+fn Lesson.song(self, present: [Int]) -> Song {
+  var settings: List<Text> = ["tempo: {@tempo}", "strum: {@style.name}", "lead pan: C4-B6"]
+  for role in ["cello", "bass"] { settings.push("{role} pan: {names_from_c4(@unnamed_pan)}") }
+  for at in present {
+    child = @children[at]
+    settings.push("{child.role.name} player P{at}: {child.speed}")
+    settings.push("{child.role.name} pan P{at}: {names_from_c4(child.pan)}")
+  }
+
+  var bars = ""
+  for bar in @bars {
+    bars.add("| [{bar.first.label}] {pitch.name(60 + bar.notes[0])}:{bar.change}/24 ")
+    bars.add("[{bar.second.label}] {pitch.name(60 + bar.notes[1])}:{96 - bar.change}/24 ")
+  }
+
+  sample(bars, settings)
+}
+
+test "a named player never changes another's part or page" (lesson: Lesson) {
+  all = lesson.song([0, 1, 2, 3, 4])
+  parts = arrange.arrange(all)
+  pages = sheet.pages(all, parts)
+  expect Set.of(pages.map(page => page.file_name)).size == 9
+  for fewer in [lesson.song([]), lesson.song([2]), lesson.song([4, 3, 1, 0])] {
+    own = arrange.arrange(fewer)
+    expect own.everyone().all(part => parts.everyone().has(part))
+    expect sheet.pages(fewer, own).all(page => pages.has(page))
+  }
+}
+
+test "any named player can play their part, which fits the chords or is from the melody" (
+  lesson: Lesson,
+) {
+  song = lesson.song([0, 1, 2, 3, 4])
+  parts = arrange.arrange(song).named
+  for at, child in lesson.children {
+    strokes = parts[at].strokes
+    for index, stroke in strokes {
+      bar = lesson.bars[stroke.at / 96]
+      is_early = stroke.at % 96 < bar.change
+      for struck in stroke.grip.pitches() {
+        expect child.pan.any(step => 60 + step == struck)
+        name = pitch.name(struck)
+        if child.role == :lead {
+          expect struck == 60 + bar.notes[if is_early { 0 } else { 1 }]
+          expect stroke.is_repeat or stroke.at % 96 == if is_early { 0 } else { bar.change }
+          expect stroke.end == stroke.at / 96 * 96 + if is_early { bar.change } else { 96 }
+        } else {
+          harmony = if is_early { bar.first } else { bar.second }
+          expect harmony.letters.words().has(name[..name.size - 1])
+          expect child.role == :bass or harmony != :b_flat_over_c or struck % 12 != 0
+        }
+      }
+
+      if index > 0 {
+        expect (stroke.at - strokes[index - 1].at) * 60 * child.speed >= 24 * lesson.tempo
+      }
+    }
+  }
+}
+
+test "a named player with their part's pan and speed has its accompaniment" (lesson: Lesson) {
+  song = lesson.song([])
+  twins = song.players[1..].map(player => band.Player { ..player, name: "Twin" })
+  parts = arrange.arrange(Song { ..song, named: twins })
+  for twin in parts.named {
+    expect arrange.Part { ..parts.part(twin.player.role), player: twin.player } == twin
+  }
 }
