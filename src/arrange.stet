@@ -38,6 +38,10 @@ pub fn Arrangement.part(self, role: Role) -> read Part {
 
 // Every part, in the order in which they're printed.
 pub fn Arrangement.everyone(self) -> List<Part> {
+  claim every part: Part {
+    result.has(part) == (@named.has(part) or any role: Role { part == @part(role) })
+  }
+
   Role.all.flat_map(role => [@part(role)] + @named.filter(part => part.player.role == role))
 }
 
@@ -106,7 +110,43 @@ spec fn is_fitted(part: Part, song: Song, player: Player, pattern: Str, shapes: 
   }
 }
 
-// The inner parts are on voicings that fill out the chords with the least movement.
+// The part is fitted to its player in the same way, once the written shapes are on their own pan.
+spec fn follows(part: Part, song: Song, player: Player, pattern: Str, written: [Shape?]) -> Bool {
+  written.size == song.tune.spans.size and any shapes: [Shape?] {
+    shapes.size == written.size
+      and every at, span in song.tune.spans {
+        refit.is_refitted(shapes[at], written[at], span.chord, player)
+      }
+      and is_fitted(part, song, player, pattern, shapes)
+  }
+}
+
+// Each named player in this role starts from these shapes.
+spec fn all_follow(named: [Part], song: Song, role: Role, pattern: Str, written: [Shape?]) -> Bool {
+  every part in named {
+    if part.player.role == role { follows(part, song, part.player, pattern, written) }
+  }
+}
+
+// The pitches are those that the notes have and the pan doesn't, once each, from low to high.
+spec fn lists_lacking(pitches: [Pitch], notes: [Note], pan: [Pitch]) -> Bool {
+  note.are_rising(pitches) and every struck: Pitch {
+    pitches.has(struck) == (note.strike(notes, struck) and not pan.has(struck))
+  }
+}
+
+spec fn is_good_named_lead(part: Part, song: Song, player: Player) -> Bool {
+  gap = min_gap(song.tempo, player.speed)
+  part.player == player
+    and melody.is_fitted(part.notes, song.tune.melody, player.pan, song.beats * 24, gap)
+    and is_playable(part, player.pan)
+    and is_within_speed(part, song, player)
+    and is_well_rolled(part, song, player)
+    and lists_lacking(part.left_out, song.tune.melody, player.pan)
+}
+
+// The inner parts are on voicings that fill out the chords with the least movement, on the unnamed
+// players' pans.
 spec fn strum_smoothly(parts: Arrangement, song: Song) -> Bool {
   any voicings: [Voicing] {
     second = voicings.map(each => each.second.map(Shape.strummed))
@@ -114,6 +154,8 @@ spec fn strum_smoothly(parts: Arrangement, song: Song) -> Bool {
     is_smoothest(voicings, song.tune.spans, song.player(:second).pan, song.player(:cello).pan)
       and is_fitted(parts.second, song, song.player(:second), song.style.second, second)
       and is_fitted(parts.cello, song, song.player(:cello), song.style.cello, cello)
+      and all_follow(parts.named, song, :second, song.style.second, second)
+      and all_follow(parts.named, song, :cello, song.style.cello, cello)
   }
 }
 
@@ -140,6 +182,18 @@ pub fn arrange(song: Song) -> Arrangement {
   claim if succeeds {
     strum_smoothly(result, song)
       and is_fitted(result.bass, song, song.player(:bass), song.style.bass, bass_shapes(song))
+      and all_follow(result.named, song, :bass, song.style.bass, bass_shapes(song))
+  }
+
+  // Every named player has a part, which they can play on their own pan and at their own speed.
+  claim if succeeds {
+    result.named.size == song.named.size and every at, player in song.named {
+      if player.role == :lead {
+        is_good_named_lead(result.named[at], song, player)
+      } else {
+        is_good_backing(result.named[at], song, player)
+      }
+    }
   }
 
   lead = lead_part(song)
@@ -175,10 +229,14 @@ fn lead_part(song: Song) -> Part {
 }
 
 fn lacking(notes: [Note], pan: [Pitch]) -> List<Pitch> {
+  claim lists_lacking(result, notes, pan)
+
   note.pitches_in(notes).filter(each => not pan.has(each))
 }
 
 fn named_lead_part(song: Song, player: Player) -> Part {
+  claim is_good_named_lead(result, song, player)
+
   written = song.tune.melody
   notes = melody.fit(written, player.pan, song.bar_ticks(), min_gap(song.tempo, player.speed))
   Part {
@@ -192,6 +250,10 @@ fn named_lead_part(song: Song, player: Player) -> Part {
 
 // `written` has the shapes of the unnamed player in the same role.
 fn named_backing_part(song: Song, player: Player, pattern: Str, written: [Shape?]) -> Part {
+  require written.size == song.tune.spans.size
+  claim is_good_backing(result, song, player)
+  claim follows(result, song, player, pattern, written)
+
   spans = song.tune.spans
   shapes = List.filled_by(spans.size, at => refit.shape(written[at], spans[at].chord, player))
   backing_part(song, player, pattern, shapes)

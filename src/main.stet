@@ -71,6 +71,7 @@ fn run(options: Options) {
 fn save_files(recorder: Studio, pages: [Page], options: Options) {
   // Only `save_with` writes a file, and it replaces one whole or not at all.
   claim never uses files except [io.make_folders, io.lock, io.is_same_file, io.save_with]
+  claim never (fails Stop { code: 1, .. })
 
   folder = options.folder.path()
   io.make_folders(folder)

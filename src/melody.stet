@@ -46,11 +46,18 @@ pub fn fit(melody: [Note], pan: [Pitch], bar_ticks: Int, gap: Int) -> List<Note>
   claim in_order(result) and is_paced(result, gap)
   claim is_fitted(result, melody, pan, bar_ticks, gap)
 
-  playable = melody.filter(each => pan.has(each.grip.low))
-  pace.thin(playable.map(each => Note { ..each, weight: weight(each, bar_ticks) }), gap)
+  playable = melody.filter(each => pan.has(each.grip.low)).map(each => weighed(each, bar_ticks))
+  notes = pace.thin(playable, gap)
+  prove every written in melody {
+    if pan.has(written.grip.low) { playable.has(weighed(written, bar_ticks)) }
+  }
+
+  prove every played in notes { played == weighed(played, bar_ticks) }
+  notes
 }
 
 // One more tick of length outweighs the strongest beat.
-fn weight(written: Note, bar_ticks: Int) -> Int {
-  (written.end - written.start) * (rhythm.strongest + 1) + rhythm.strength(written.start, bar_ticks)
+fn weighed(written: Note, bar_ticks: Int) -> Note {
+  for_length = (written.end - written.start) * (rhythm.strongest + 1)
+  Note { ..written, weight: for_length + rhythm.strength(written.start, bar_ticks) }
 }

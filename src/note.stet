@@ -23,12 +23,20 @@ pub spec fn in_order(notes: [Note]) -> Bool {
   }
 }
 
+pub spec fn strike(notes: [Note], struck: Pitch) -> Bool {
+  any each in notes { each.grip.low == struck or each.grip.high == struck }
+}
+
+pub spec fn are_rising(pitches: [Pitch]) -> Bool {
+  every later in 0..pitches.size {
+    every earlier in 0..later { pitches[earlier] < pitches[later] }
+  }
+}
+
 // Every pitch that the notes have, once each, from low to high.
 pub fn pitches_in(notes: [Note]) -> List<Pitch> {
-  claim every at in 1..result.size { result[at - 1] < result[at] }
-  claim every struck: Pitch {
-    result.has(struck) == any each in notes { each.grip.low == struck or each.grip.high == struck }
-  }
+  claim are_rising(result)
+  claim every struck: Pitch { result.has(struck) == strike(notes, struck) }
 
   var pitches = notes.flat_map(each => each.grip.pitches()).sorted()
   pitches.dedup()

@@ -65,30 +65,38 @@ pub fn shape(written: Shape?, chord: Chord, player: Player) -> Shape? {
   claim is_refitted(result, written, chord, player)
   claim backing.shape_suits(result, player.pan, chord)
 
-  notes = player.pan.filter(each => if player.role == :bass {
+  lowest = try choices(chord, player).min()
+  given = written else return Shape.strummed(Grip.single(lowest))
+  Shape {
+    root: moved(given.root, chord, player),
+    third: moved(given.third, chord, player),
+    fifth: moved(given.fifth, chord, player),
+  }
+}
+
+fn choices(chord: Chord, player: Player) -> List<Pitch> {
+  claim every each: Pitch { result.has(each) == may_play(player, each, chord) }
+
+  player.pan.filter(each => if player.role == :bass {
     chord.has(each)
   } else {
     chord.tones.has(each % 12)
   })
-
-  lowest = try notes.min()
-  given = written else return Shape.strummed(Grip.single(lowest))
-  Shape {
-    root: moved(given.root, notes),
-    third: moved(given.third, notes),
-    fifth: moved(given.fifth, notes),
-  }
 }
 
 // The two notes may change places, or end up as one.
-fn moved(written: Grip, notes: [Pitch]) -> Grip {
-  one = stand_in(written.low, notes)
-  other = stand_in(written.high, notes)
+fn moved(written: Grip, chord: Chord, player: Player) -> Grip {
+  claim is_moved(result, written, chord, player)
+
+  one = stand_in(written.low, chord, player)
+  other = stand_in(written.high, chord, player)
   (low, high) = (min(one, other), max(one, other))
   if 3 <= high - low <= 9 { Grip { low, high } } else { Grip.single(low) }
 }
 
-fn stand_in(written: Pitch, notes: [Pitch]) -> Pitch {
-  notes.min_by(each => (each % 12 != written % 12, (each - written).abs(), each))
+fn stand_in(written: Pitch, chord: Chord, player: Player) -> Pitch {
+  claim stands_in(result, written, chord, player)
+
+  choices(chord, player).min_by(each => (each % 12 != written % 12, (each - written).abs(), each))
     else panic("the pan has a note of the chord")
 }
