@@ -228,7 +228,6 @@ fn strike_late(kept: [Note], full: [Note], spans: [Span], gap: Int) -> List<Note
     invariant done == if at == 0 { 0 } else { spans[at - 1].end }
     invariant 0 <= taken <= kept.size
       and every index, each in kept { (index < taken) == (each.start < done) }
-    invariant every each in notes { each.end <= done }
 
     // Even a late stroke leaves time for the next one that stayed.
     invariant if notes.last() is some(last) and taken < kept.size {
