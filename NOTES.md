@@ -24,28 +24,28 @@ None.
 - A melody that's too fast for the unnamed lead is kept whole. The leader is told which bars are too
   fast, and what tempo would do.
 - A melody note that the unnamed lead's pan lacks refuses the song, and the missing notes are named.
-- Each inner pan plays one note, or two that are from a minor third to a major sixth apart. Between
-  them they cover as much of the chord as they can: first its third, then its seventh or sixth, then a
-  thirteenth, then a ninth, then the root, and the fifth last. Next they use as many sticks as they
-  can, and then keep each of the cello's sticks from crossing above the same stick of the second's.
+- Each unnamed inner pan plays one note, or two that are from a minor third to a major sixth apart.
+  Between them they cover as much of the chord as they can: first its third, then its seventh or sixth,
+  then a thirteenth, then a ninth, then the root, and the fifth last. Next they use as many sticks as
+  they can, and then keep each of the cello's sticks from crossing above the same stick of the second's.
   Movement is least among the voicings that do all that.
 - Movement is the semitones that all four sticks travel, over the whole song, before any thinning.
   It's counted across `[NC]`, but not across a chord that the pan sits out, so the pan may come back
   with a leap. A tie goes to the notes nearest a third of the way up each pan, starting with the first
   chord.
 - The note after a slash belongs to the chord, but only the bass plays it if it's not otherwise in it.
-- The bass starts each chord on the lowest root (or slash note) on its pan. If the pan lacks a note
-  that the line wants, another note of the chord stands in.
+- The unnamed bass starts each chord on the lowest root (or slash note) on its pan. If the pan lacks a
+  note that the line wants, another note of the chord stands in.
 - A pan with no note to play in a chord rests during it.
 - A strum starts again in each bar. A chord that falls between two strums is still struck once.
 - With one beat in a bar, a strum that starts on beat 2 strikes each chord once, however many bars it
   lasts. That's the second's in a reggae, and both inner parts' in a waltz.
 - The band stops strumming and holds its notes once the last bar, the last chord and the melody's last
   note have all begun.
-- Two notes struck together count as one stroke. When two strokes are too close, the one that stays is
-  the held ending, then the first of a chord, then the one on the stronger beat, and then the earlier.
-  So of two chords' first strokes, the one on the stronger beat stays. A bar's first beat is the
-  strongest, then any other beat, and then an `&`.
+- Two notes struck together count as one stroke. When two accompanying strokes are too close, the one
+  that stays is the held ending, then the first of a chord, then the one on the stronger beat, and then
+  the earlier. So of two chords' first strokes, the one on the stronger beat stays. A bar's first beat
+  is the strongest, then any other beat, and then an `&`.
   A stroke is dropped only for one that stays, so none could be put back.
 - When a chord's first stroke is thinned out, it's struck late, on the same notes. It goes on the
   earliest later beat or `&` that's inside the chord, is before any stroke of that chord which stayed,

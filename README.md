@@ -7,9 +7,10 @@ rolls the long notes, and thins whatever is too fast for its player.
     stet build
     tmp/main songs/saints.song out/saints
 
-That prints the four parts, and saves five recordings in the folder, replacing any of the same names.
+That prints everyone's part, and saves recordings and pages in the folder, replacing any of the same names.
 `band.wav` has everyone in balance, and `lead.wav`, `second.wav`, `cello.wav` and `bass.wav` each bring
-one player forward. They all begin with a bar of clicks.
+one player forward. They all begin with a bar of clicks. Each player also gets a page, such as
+`cello.txt`, with the title, their part, and a last line that lists the notes to mark on their pan.
 
 ## Writing a song
 ```
@@ -47,6 +48,23 @@ bar. `||` is the same as `|`.
 - `[G7]` is the chord from there on, `[C/E]` names its bass note, and `[NC]` stops the accompaniment.
   After the root can come `m dim aug sus2 sus4 6 m6 7 maj7 m7 mmaj7 m7b5 dim7 7#5 7sus4 add9 9 maj9 m9 7b9 7#9 13`.
 
+## Adding a class
+The four unnamed players are always needed, and the harmony is chosen for them alone. Add any number of
+named players, to any part:
+```
+lead player Ana: beginner
+cello player Ben: beginner
+cello pan Ben: G3 A3 C4 D4 E4
+```
+A name is 1 to 20 of A-Z, a-z, digits and hyphens. No two may be the same, even on different parts or
+with different capitals. A player with no pan line has their part's pan.
+
+A named second, cello or bass plays their part on the nearest notes that their own pan has, thinned for
+their own speed. A named lead plays as much of the melody as their pan and speed allow, and keeps the
+longer notes. Ben is printed as `CELLO Ben`, after the unnamed cello, and gets `cello-Ben.txt` and
+`cello-Ben.wav`, where he takes the unnamed cello's place. He's in `band.wav` too, and changes nobody
+else's part, page or own recording.
+
 ## Reading a part
 Each line has a bar's number, its chords, and the counts on which to strike, where a beat is counted
 `1 1e 1& 1a`, and a triplet `1 1+1/3 1+2/3`. This is the lead's part in the song above, where
@@ -57,22 +75,26 @@ Each line has a bar's number, its chords, and the counts on which to strike, whe
        3  F G7  keep rolling, A4 on 2, B4 on 3, D5 on 4&
        4  C     C5 on 1 (roll 4)
 
-When thinning takes a chord's first stroke, the player strikes it late if there's time. When it takes a
-stroke that would only have repeated the note just before, that note rings on in its place.
+When thinning takes a chord's first stroke, an accompanying player strikes it late if there's time. When
+it takes a stroke that would only have repeated the note just before, that note rings on in its place.
 
 Standard error says which parts were thinned, which chords a player still misses, which a pan has to sit
-out, and where the melody is too fast for the lead. The exit code is 1 if the song is refused, 2 if the
-command is wrong or the song's file can't be read, and 3 if output couldn't be written.
+out, which notes a named lead's pan lacks, and where the melody is too fast for the unnamed lead. The exit
+code is 1 if the song is refused, 2 if the command is wrong or the song's file can't be read or would be
+overwritten, and 3 if output couldn't be written.
 
 ## What's proved, and what's tested
 These are proved for every song, from the song as it was read to the notes and the strokes of the sticks:
-- The lead's notes are exactly the melody's. It's refused just when the lead pan lacks one of them.
+- The unnamed lead's notes are exactly the melody's. It's refused just when their pan lacks one of them.
+- A named lead plays only the melody's notes, at their written times and lengths. One that their pan has
+  is dropped only if it's too close to one that stays and is longer, or else on a stronger beat, or else
+  earlier. Which beats are the stronger is only tested.
 - Every accompanying note belongs to the current chord, and is written to end by the time that it does.
 - Nobody is given a note that their pan lacks, or more than two notes at once.
 - Every written note is struck when it starts. It's rolled just if it lasts two beats or more and its
   player can make 5 strokes a second, and a roll strikes only its own notes, within its own time.
-- No accompanying player has to strike faster than their speed, even in a roll. Nor does the lead, except
-  from one note of the melody to the next.
+- No accompanying or named player has to strike faster than their speed, even in a roll. Nor does the
+  unnamed lead, except from one note of the melody to the next.
 - Each accompanying part is its style's rhythm, less only the strokes that are too close, at that
   player's own speed, to one that stays and ranks ahead of them, and with only the late strokes and ties
   below. A part that its player can manage is left as it is. The rhythms themselves, where the ending
@@ -82,31 +104,43 @@ These are proved for every song, from the song as it was read to the notes and t
   or the chord's end.
 - A note that stays is tied through the dropped strokes that follow straight on, with the same pitches and
   in the same chord, and no further.
-- A player misses a chord that they have notes for only if every beat and `&` in it, after its first
-  written stroke, is too close to another of their strokes. The list of missed chords has just those that
-  they have notes for and never strike, in order. Putting it into words is only tested.
+- An accompanying player misses a chord that they have notes for only if every beat and `&` in it, after
+  its first written stroke, is too close to another of their strokes. The list of missed chords has just
+  those that they have notes for and never strike, in order. Putting it into words is only tested.
 
 These are proved of the parts before they're thinned. Thinning can still cost a slow player a whole chord,
 as above.
-- Each inner pan plays one note of the chord, or two from a third to a sixth apart, and sits a chord out
-  only if it has none of its notes (a slash note aside). No other such voicing ranks higher, and of all
-  the ways through the song that rank as high, none moves less. A move across a chord that the pan sits
-  out isn't counted. The ranking itself (the third first, and so on) is only tested.
-- The bass sits a chord out only if its pan has none of the chord's notes. What it plays for the root
-  is the lowest root (or slash note) on its pan, if there is one. Its other notes are of the chord, but
-  which ones is only tested.
+- Each unnamed inner pan plays one note of the chord, or two from a third to a sixth apart, and sits a
+  chord out only if it has none of its notes (a slash note aside). No other such voicing ranks higher, and
+  of all the ways through the song that rank as high, none moves less. A move across a chord that the pan
+  sits out isn't counted. The ranking itself (the third first, and so on) is only tested.
+- The unnamed bass sits a chord out only if its pan has none of the chord's notes. What it plays for the
+  root is the lowest root (or slash note) on its pan, if there is one. Its other notes are of the chord,
+  but which ones is only tested.
+- A named second, cello or bass has the unnamed player's notes, each at its nearest octave on their own
+  pan, or else as their pan's nearest note of the chord, with the lower winning a tie. Of two that aren't
+  then from a third to a sixth apart, they have just the lower. Where the unnamed player sits out, they
+  have their pan's lowest note of the chord, and they sit out only if it has none. Only a bass has a slash
+  note that's outside the chord.
 
 The proofs go a step further toward what the players are given, and stop there:
 - **The printed parts.** The list that's made for each bar has just the part's notes in that bar, in
-  order, and any that's held into it, and marks as rolled just those that are. Putting the lists into
-  words and onto the page is only tested, by reading back the printed parts of generated songs.
+  order, and any that's held into it, and marks as rolled just those that are. The list for a page's
+  "Notes" line has just the part's notes, and a named lead's "leaves out" list just the melody's notes
+  that their pan lacks, once each and from low to high. Putting the lists into words and onto the page is
+  only tested, by reading back the printed parts of generated songs and the pages of a class of thirty.
 - **The recordings.** Each player's track starts a sound for both sticks of every stroke, rolls
   included, on the right note and sample, and for nothing else. The sounds themselves, their tuning and
   fading, the clicks and the mix are only tested. Those tests listen for all four players and their
   rolls in each of the five mixes, and a script finds each printed note of the sample song in its
-  player's recording.
-- **The files.** A refused song writes nothing, and a recording is only written by a call that replaces
-  a file whole. That each file has the right mix, and that two runs take turns, is only tested.
+  player's recording. Others check who is in a named player's recording and in the band's, and how loud.
+- **The files.** A refused song writes nothing, and a recording or a page is only written by a call that
+  replaces a file whole. That each file has the right mix or page, that none replaces the song, and that
+  two runs take turns, is only tested.
+
+That a named player never changes another's part, page or own recording is only tested: the parts and
+pages on generated classes, and the recordings byte for byte on two songs. So are the order in which
+players are printed, and that a run's time grows in step with their number.
 
 Also only tested: reading the song file, which notes a chord's name means, how a tie between voicings is
 settled, the exact speed and length of a roll, and the advice. That no sample clips is checked on every run.
