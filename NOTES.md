@@ -1,7 +1,9 @@
 # Notes
 
 ## Open questions
-None.
+- May a practice tempo be faster than a player can play their part? The ticket allows 20 to 300 and
+  doesn't let the parts change, but it doesn't lift rule 5. So for now such a tempo is refused, and I'm
+  told the fastest that will do. The song's own tempo, or any slower one, is never refused for this.
 
 ## Rules that must always hold
 1. The unnamed lead plays my melody as I wrote it: the same notes, at the same times, for as long.
@@ -16,9 +18,12 @@ None.
 7. A late or tied note is of its own chord, ends with it or sooner, and never makes anyone play faster
    than they can. A part that needs no thinning has neither.
 8. The unnamed players' inner parts move as little as they can while filling out the chords.
-9. Each recording plays the written parts, in tune and in time, and a player can pick out their own.
+9. Each recording plays just the printed notes, in tune, and in time at the practice tempo if I give one,
+   or else at the song's. A player can pick out their own part.
 10. Adding, removing or changing a named player never changes another player's part, page or own
     recording.
+11. A practice tempo never changes anyone's printed part or page.
+12. With the song's own tempo as the practice tempo, every file is byte for byte what it is without one.
 
 ## Other rules
 - A melody that's too fast for the unnamed lead is kept whole. The leader is told which bars are too
@@ -74,7 +79,8 @@ None.
 - Parts name notes as pans are usually labeled (C# Eb F# Ab Bb), however the song spelled them.
 - In a recording, a note fades for a quarter of a second after its written end. If the first bar starts
   with a rest, the clicks go on through that bar until somebody who's in that recording enters.
-- Recordings are mono, 16-bit and 44.1 kHz. A song that's too long for a WAV file (13.5 hours) is refused.
+- Recordings are mono, 16-bit and 44.1 kHz. A song that's too long for a WAV file (13.5 hours), at the
+  tempo that it's recorded at, is refused with exit code 1.
 - A refused song writes nothing. Each recording and page is replaced whole or not at all, but a run that
   fails partway can leave some old ones beside the new. Two runs into one folder take turns. If any of
   the files would replace the song, none is written.
@@ -102,3 +108,13 @@ None.
   has any other named player. There each part's named players share half of that part's level equally,
   and one who has nothing to play still has a share.
 - A run's time grows only in step with the number of players.
+
+### A practice tempo
+- It's a whole number of beats a minute, from 20 to 300. Anything else is a wrong command.
+- The song is arranged for its own tempo. Every recording plays those parts, and its clicks, at the
+  practice tempo. The same notes are rolled, at the rate that they'd have in a song written at that tempo.
+- The remarks are about the song's own tempo. After them comes "recorded at 80 beats a minute", even if
+  that's the song's own tempo too.
+- A tempo at which an accompanying or named player couldn't play their printed part is a wrong command
+  too. The message names the player with the lowest limit (the first printed, in a tie), and that limit.
+  The unnamed lead's melody never refuses a tempo, and gets no remark for being too fast at it.
