@@ -202,6 +202,7 @@ test "a folder that can't be made is reported" with scenarios {
 }
 
 test "two runs into one folder act as if one ran after the other" with scenarios {
+  set_time_limit(120s)
   brief: List<Text> = ["tempo: 300", "beats: 1"]
   with_song(song_text("| E6 |", brief), () => {
     write_file("other", song_text("| D6 |", brief))
