@@ -1,4 +1,4 @@
-// steelband SONG FOLDER
+// steelband SONG FOLDER [--practice-tempo BPM]
 //
 // Arranges a song for four steel pans, saves its recordings and pages in the folder, and prints the
 // parts.
@@ -8,17 +8,21 @@ import system
 import ./advice
 import ./arrange { Unplayable }
 import ./pitch
+import ./practice
 import ./sheet { Page }
-import ./song { BadSong }
+import ./song { BadSong, Song, Tempo }
 import ./studio { Studio, TooLong }
 
 // Arranges a melody and its chords for a steel band, records it, and prints the parts.
 data Options {
-  song: cli.File,    // the tune, its chords and the band
-  folder: cli.File,  // where to save the recordings and the players' pages
+  song: cli.File,          // the tune, its chords and the band
+  folder: cli.File,        // where to save the recordings and the players' pages
+  practice_tempo: Tempo?,  // record the same parts at this many beats a minute
 }
 
-Options is cli.Cli { song as "SONG", folder as "FOLDER" }
+Options is cli.Cli {
+  song as "SONG", folder as "FOLDER", practice_tempo as "--practice-tempo BPM"
+}
 
 // Why a run stopped: its exit code, and a message for the user.
 data Stop { code: u8, message: Text }
@@ -50,7 +54,10 @@ fn run(options: Options) {
     }
   }
 
-  recorder = Studio(given, parts) catch TooLong {} {
+  // Only the recordings go by this tempo.
+  tempo = options.practice_tempo else given.tempo
+  played = practice.at_tempo(parts, tempo)
+  recorder = Studio(Song { ..given, tempo }, played) catch TooLong {} {
     fail Stop {
       code: song_refused,
       message: "{file}: it's too long for a WAV file, which holds 13.5 hours",
@@ -63,6 +70,10 @@ fn run(options: Options) {
   }
 
   for remark in advice.remarks(given, parts) { io.print_error("steelband: {remark}") }
+  if options.practice_tempo is not none {
+    io.print_error("steelband: recorded at {tempo} beats a minute")
+  }
+
   io.with_stdout(add => add(sheet.write(given, parts))) catch e {
     fail Stop { code: output_lost, message: "the printed parts are incomplete: {e.text()}" }
   }

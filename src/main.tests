@@ -3,7 +3,7 @@ import server/scenarios {
   CommandResult, check_concurrent, main_host, read_file, read_file_bytes, run_command, write_file,
 }
 import ./band { Role }
-import ./samples { recording, sample, song_text }
+import ./samples { overridden, recording, sample, song_text }
 
 fn with_song(text: Str, scene: fn()) {
   scenarios.run(main, autostart: false, files: [("song", text)], scene)
@@ -171,6 +171,7 @@ test "a missing song, and help" with scenarios {
     expect run_command("x out")
       == CommandResult { exit_code: 2, stderr: "steelband: \"x\": no such file or folder\n" }
     expect run_command("--help").stdout.contains("usage")
+    expect run_command("--help").stdout.contains("--practice-tempo BPM")
   })
 }
 
@@ -207,5 +208,64 @@ test "two runs into one folder act as if one ran after the other" with scenarios
   with_song(song_text("| E6 |", brief), () => {
     write_file("other", song_text("| D6 |", brief))
     check_concurrent("song out", "other out")
+  })
+}
+
+// Nobody is thinned in this song, so it has the same parts at any tempo.
+const rolled_bars = "| r [C] G8 | E8:2 |"
+
+fn rolled_settings(tempo: Int) -> List<Text> {
+  overridden(tiny_band, ["tempo: {tempo}", "beats: 2", "strum: held", "cello player Ben: 7"])
+}
+
+test "the clicks, notes and rolls are those of a song written at the practice tempo"
+    with scenarios {
+  (own, tempo) = each((300, 210), (200, 300))
+  written = sample(rolled_bars, rolled_settings(tempo))
+  with_song(song_text(rolled_bars, rolled_settings(own)), () => {
+    result = run_command("song out --practice-tempo {tempo}")
+    expect result.exit_code == 0 and result.stdout.starts_with("Untitled\n{own} beats a minute")
+    expect result.stderr == "steelband: recorded at {tempo} beats a minute\n"
+    for name in ["band", "lead", "second", "cello", "cello-Ben", "bass"] {
+      expect read_file_bytes("out/{name}.wav") == recording(written, "{name}.wav")
+    }
+  })
+}
+
+test "a practice tempo that can't be used is refused" with scenarios {
+  (value, reason) = each(
+    ("19", "must be 20 to 300"),
+    ("301", "must be 20 to 300"),
+    ("80.5", "has to be an integer"),
+    ("slow", "has to be an integer"),
+    ("", "needs a value after it: BPM"),
+  )
+  with_song(short_song, () => {
+    expect run_command("song out --practice-tempo {value}") == CommandResult {
+      exit_code: 2,
+      stderr: "steelband: --practice-tempo {reason} (see --help)\n",
+    }
+
+    expect read_file_bytes("out/band.wav") is none and read_file("out/lead.txt") is none
+  })
+}
+
+test "the limit on a recording's length goes by the practice tempo" with scenarios {
+  // It's 13.5 hours at 20, and would just fit at 21.
+  bars = "| r:16 ".repeat(1014)
+  with_song(song_text(bars, ["tempo: 300", "beats: 16"]), () => {
+    expect run_command("song out --practice-tempo 20") == CommandResult {
+      exit_code: 1,
+      stderr: "steelband: song: it's too long for a WAV file, which holds 13.5 hours\n",
+    }
+
+    expect read_file_bytes("out/band.wav") is none and read_file("out/lead.txt") is none
+
+    // This run gets as far as the folder, which stops it from recording all those hours.
+    write_file("slow", song_text(bars, ["tempo: 20", "beats: 16"]))
+    write_file("taken", "")
+    result = run_command("slow taken --practice-tempo 21")
+    expect result.exit_code == 3
+    expect result.stderr.starts_with("steelband: the recordings are incomplete: ")
   })
 }

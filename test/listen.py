@@ -29,21 +29,28 @@ def strikes(lines, beats):
                     yield name, bar * beats + int(beat) - 1 + Fraction(SYLLABLES.get(rest, rest))
 
 
-sheet = subprocess.run([os.environ["PROGRAM"], SONG, "out"], check=True, capture_output=True, text=True)
-heading, *parts = sheet.stdout.split("\n\n")
-tempo, beats = map(int, re.search(r"(\d+) beats a minute, (\d+) in a bar", heading).groups())
-assert len(parts) == 4
+def check(practice_tempo=None):
+    option = ["--practice-tempo", str(practice_tempo)] if practice_tempo else []
+    sheet = subprocess.run([os.environ["PROGRAM"], SONG, "out", *option], check=True, capture_output=True, text=True)
+    heading, *parts = sheet.stdout.split("\n\n")
+    tempo, beats = map(int, re.search(r"(\d+) beats a minute, (\d+) in a bar", heading).groups())
+    tempo = practice_tempo or tempo
+    assert len(parts) == 4
 
-for part in parts:
-    role, *lines = part.splitlines()
-    with wave.open(f"out/{role.lower()}.wav") as file:
-        assert file.getparams()[:3] == (1, 2, RATE)
-        samples = array.array("h", file.readframes(file.getnframes()))
+    for part in parts:
+        role, *lines = part.splitlines()
+        with wave.open(f"out/{role.lower()}.wav") as file:
+            assert file.getparams()[:3] == (1, 2, RATE)
+            samples = array.array("h", file.readframes(file.getnframes()))
 
-    written = list(strikes(lines, beats))
-    assert len(written) >= 15, role
-    for name, beat in written:
-        start = int(beat * 60 * RATE / tempo)
-        heard = samples[start : start + RATE // 12]
-        below, own, above = (strength(heard, hertz(name) * 2 ** (step / 12)) for step in (-1, 0, 1))
-        assert own > max(below, above, 2500), (role, name, float(beat), below, own, above)
+        written = list(strikes(lines, beats))
+        assert len(written) >= 15, role
+        for name, beat in written:
+            start = int(beat * 60 * RATE / tempo)
+            heard = samples[start : start + RATE // 12]
+            below, own, above = (strength(heard, hertz(name) * 2 ** (step / 12)) for step in (-1, 0, 1))
+            assert own > max(below, above, 2500), (role, name, float(beat), below, own, above)
+
+
+check()
+check(practice_tempo=70)
