@@ -8,7 +8,7 @@ import system
 import ./advice
 import ./arrange { Unplayable }
 import ./pitch
-import ./practice
+import ./practice { TooFast }
 import ./sheet { Page }
 import ./song { BadSong, Song, Tempo }
 import ./studio { Studio, TooLong }
@@ -56,7 +56,14 @@ fn run(options: Options) {
 
   // Only the recordings go by this tempo.
   tempo = options.practice_tempo else given.tempo
-  played = practice.at_tempo(parts, tempo)
+  played = practice.at_tempo(parts, tempo) catch TooFast { player, limit } {
+    fail Stop {
+      code: cannot_start,
+      message: "--practice-tempo {tempo} is too fast for {player.label(" ")}, "
+        + "who can play their part at up to {limit}",
+    }
+  }
+
   recorder = Studio(Song { ..given, tempo }, played) catch TooLong {} {
     fail Stop {
       code: song_refused,

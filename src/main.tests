@@ -269,3 +269,22 @@ test "the limit on a recording's length goes by the practice tempo" with scenari
     expect result.stderr.starts_with("steelband: the recordings are incomplete: ")
   })
 }
+
+test "a practice tempo that's too fast for a player is refused" with scenarios {
+  // The second's limit is 240, and Ben's and Eve's are 180.
+  settings: List<Text> = [
+    "tempo: 132",
+    "second player: 16",
+    "cello player Ben: 4",
+    "cello player Eve: 4",
+  ]
+  with_song(song_text("| [G] G4:4 | G4:4 |", settings), () => {
+    expect run_command("song out --practice-tempo 300") == CommandResult {
+      exit_code: 2,
+      stderr: "steelband: --practice-tempo 300 is too fast for cello Ben, "
+        + "who can play their part at up to 180\n",
+    }
+
+    expect read_file_bytes("out/band.wav") is none and read_file("out/lead.txt") is none
+  })
+}

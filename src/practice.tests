@@ -19,6 +19,31 @@ test "a roll keeps its twelve strokes a second, and a beginner still doesn't rol
   expect played.named.map(part => part.strokes.size) == [12 * seconds, 1]
 }
 
+test "a tempo is refused once it's too fast for an accompanying or named player" {
+  // Each of these has strokes a beat apart, and no closer.
+  (line, who) = each(
+    ("second player: 2", "second"),
+    ("cello player: 2", "cello"),
+    ("bass player: 2", "bass"),
+    ("lead player Ana: 2", "lead Ana"),
+    ("bass player Ben: 2", "bass Ben"),
+  )
+  settings: List<Text> = ["tempo: 60", "strum: held", line]
+  parts = arrange.arrange(sample("| [C] C5 [G] D5 [C] E5:2 |", settings))
+  _ = at_tempo(parts, 120)
+  _ = at_tempo(parts, 121) catch TooFast { player, limit } {
+    expect player.label(" ") == who and limit == 120
+    return
+  }
+
+  panic("121 wasn't refused")
+}
+
+test "the unnamed lead's melody is played at any tempo" {
+  parts = arrange.arrange(sample("| C5:1/4 D5:1/4 E5:7/2 |", ["tempo: 20", "lead player: 2"]))
+  expect at_tempo(parts, 300).lead.strokes.map(stroke => stroke.at) == [0, 6, 12]
+}
+
 // There's an unnamed player and then a named one for each role.
 data Class { tempo: Tempo, style: Style, musicians: [(Musician, Musician); 4] }
 
@@ -34,6 +59,18 @@ fn Class.song(self) -> Song {
   sample("| [C] E5:1/4 G5:3/4 C5:5/2 [G7] D5:1/2 | B4:1/3 D5:2/3 [F] F5:3 | [C] C5:4 |", settings)
 }
 
+// Somebody other than the unnamed lead would have to strike faster than they can.
+fn is_hurried(parts: Arrangement, tempo: Int) -> Bool {
+  for part in [parts.second, parts.cello, parts.bass] + parts.named {
+    for at in 1..part.notes.size {
+      seconds = F64(part.notes[at].start - part.notes[at - 1].start) / 24.0 * 60.0 / F64(tempo)
+      if seconds * F64(part.player.speed) < 0.999999 { return true }
+    }
+  }
+
+  false
+}
+
 test "at the song's own tempo, nothing changes" (class: Class) {
   parts = arrange.arrange(class.song())
   expect at_tempo(parts, class.tempo) == parts
@@ -44,6 +81,11 @@ test "the notes stay, and the same ones are rolled as a song at that tempo would
   tempo: Tempo,
 ) {
   parts = arrange.arrange(class.song())
+  if is_hurried(parts, tempo) {
+    expect at_tempo(parts, tempo) fails TooFast { .. }
+    return
+  }
+
   played = at_tempo(parts, tempo).everyone()
   expect played.size == 8
   for at, part in parts.everyone() {
