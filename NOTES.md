@@ -116,5 +116,5 @@
 - The remarks are about the song's own tempo. After them comes "recorded at 80 beats a minute", even if
   that's the song's own tempo too.
 - A tempo at which an accompanying or named player couldn't play their printed part is a wrong command
-  too. The message names the player with the lowest limit (the first printed, in a tie), and that limit.
+  too. The message names a player with the lowest limit, and that limit.
   The unnamed lead's melody never refuses a tempo, and gets no remark for being too fast at it.

@@ -10,7 +10,7 @@ import ./pitch { Pitch }
 import ./refit
 import ./rhythm { Groove }
 import ./roll { Stroke, are_spaced, performs, rolls_are_spaced, rolls_long_notes }
-import ./song { Song }
+import ./song { Song, Tempo }
 import ./tune { Span, spans_in_order }
 import ./voicing { is_smoothest }
 
@@ -70,12 +70,28 @@ spec fn never_clashes(part: Part, song: Song) -> Bool {
 }
 
 spec fn is_within_speed(part: Part, song: Song, player: Player) -> Bool {
-  are_spaced(part.strokes, min_gap(song.tempo, player.speed))
+  are_spaced(part.strokes, min_gap(song.tempo, player.speed)) and has_time(part, song.tempo)
 }
 
 spec fn is_well_rolled(part: Part, song: Song, player: Player) -> Bool {
   rolls_long_notes(part.strokes, part.notes, player.speed)
     and rolls_are_spaced(part.strokes, min_gap(song.tempo, player.speed))
+    and is_played_at(part, song.tempo)
+}
+
+spec fn is_played_at(part: Part, tempo: Tempo) -> Bool {
+  in_order(part.notes) and part.strokes == roll.play(part.notes, tempo, part.player.speed)
+}
+
+pub spec fn has_time(part: Part, tempo: Tempo) -> Bool {
+  is_paced(part.notes, min_gap(tempo, part.player.speed))
+}
+
+// The rolls are for this tempo, and everyone but the unnamed lead has time for their notes at it.
+pub spec fn is_arranged_for(parts: Arrangement, tempo: Tempo) -> Bool {
+  every role: Role {
+    is_played_at(parts.part(role), tempo) and (role == :lead or has_time(parts.part(role), tempo))
+  } and every part in parts.named { is_played_at(part, tempo) and has_time(part, tempo) }
 }
 
 spec fn is_good_backing(part: Part, song: Song, player: Player) -> Bool {
@@ -195,6 +211,8 @@ pub fn arrange(song: Song) -> Arrangement {
       }
     }
   }
+
+  claim if succeeds { is_arranged_for(result, song.tempo) }
 
   lead = lead_part(song)
   spans = song.tune.spans

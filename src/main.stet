@@ -36,6 +36,30 @@ fn run(options: Options) {
   claim never uses files except [io.read_text, save_files]
   claim if fails Stop { code: 1, .. } { save_files never called }
 
+  // The parts and pages are of the song as it was read, and as it was arranged for its own tempo.
+  claim before sheet.write(written, printed) {
+    song.parse returned written and arrange.arrange(written) returned printed
+  }
+
+  claim before sheet.pages(written, printed) {
+    song.parse returned written and arrange.arrange(written) returned printed
+  }
+
+  // The recordings are of those parts, at the practice tempo if there is one. At the song's own
+  // tempo, they're made from just what they'd be made from without one.
+  claim before Studio.new(recorded, heard) {
+    any arrange.arrange(written) returned printed {
+      recorded == Song { ..written, tempo: options.practice_tempo else written.tempo }
+        and practice.at_tempo(printed, recorded.tempo) returned heard
+        and if recorded.tempo == written.tempo { heard == printed }
+    }
+  }
+
+  // Only a tempo above the song's own can be too fast.
+  claim not (practice.at_tempo failed TooFast) or any song.parse returned written {
+    options.practice_tempo is some(chosen) and chosen > written.tempo
+  }
+
   file = options.song.text()
   text = io.read_text(options.song.path()) catch e {
     fail Stop { code: cannot_start, message: "{e}" }

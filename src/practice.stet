@@ -1,17 +1,50 @@
 // Plays an arrangement at a tempo other than the one that it was arranged for.
-import ./arrange { Arrangement, Part }
-import ./band { Player }
-import ./note { ticks_per_beat }
-import ./roll
-import ./song { Tempo }
+import ./arrange { Arrangement, Part, has_time, is_arranged_for }
+import ./band { Player, Role }
+import ./note { in_order, ticks_per_beat }
+import ./pace { min_gap }
+import ./roll { are_spaced, performs, rolls_are_spaced, rolls_long_notes }
+import ./song { Song, Tempo }
 
 // The player with the lowest limit, and the fastest tempo at which they can play their part.
 pub data TooFast { player: Player, limit: Int }
 
+// The strokes play just the printed notes, and roll them as a song written at this tempo would.
+spec fn is_replayed(played: Part, printed: Part, tempo: Tempo) -> Bool {
+  speed = printed.player.speed
+  played == Part { ..printed, strokes: roll.play(printed.notes, tempo, speed) }
+    and performs(played.strokes, printed.notes)
+    and rolls_long_notes(played.strokes, printed.notes, speed)
+    and rolls_are_spaced(played.strokes, min_gap(tempo, speed))
+}
+
+spec fn is_within_speed(part: Part, tempo: Tempo) -> Bool {
+  are_spaced(part.strokes, min_gap(tempo, part.player.speed))
+}
+
 // The notes stay as they're printed. Only the rolls change, so that they neither drag nor rush.
 pub fn at_tempo(parts: Arrangement, tempo: Tempo) -> Arrangement {
+  proved require every role: Role { in_order(parts.part(role).notes) }
+  proved require every part in parts.named { in_order(part.notes) }
+  claim succeeds == every part in all_but_lead(parts) { has_time(part, tempo) }
+  claim if succeeds {
+    result.named.size == parts.named.size
+      and every role: Role { is_replayed(result.part(role), parts.part(role), tempo) }
+      and every at, part in parts.named { is_replayed(result.named[at], part, tempo) }
+  }
+
+  claim if succeeds {
+    every part in all_but_lead(result) { is_within_speed(part, tempo) }
+  }
+
+  // The tempo that they were arranged for changes nothing, and a slower one is never too fast.
+  claim if is_arranged_for(parts, tempo) { succeeds and result == parts }
+  claim every own: Tempo {
+    if is_arranged_for(parts, own) and tempo <= own { succeeds }
+  }
+
   // The melody may ask more of the unnamed lead than they can play, but nobody else may be hurried.
-  others = parts.everyone()[1..]
+  others = all_but_lead(parts)
   slowest = others.min_by(fastest_tempo) else panic("a band has four players")
   limit = fastest_tempo(slowest)
   if tempo > limit { fail TooFast { player: slowest.player, limit } }
@@ -25,8 +58,16 @@ pub fn at_tempo(parts: Arrangement, tempo: Tempo) -> Arrangement {
   }
 }
 
+// Every part but the unnamed lead's.
+fn all_but_lead(parts: Arrangement) -> List<Part> {
+  [parts.second, parts.cello, parts.bass] + parts.named
+}
+
 // The fastest tempo, up to 300, at which the player has time to get from each note to the next.
 fn fastest_tempo(part: Part) -> Int {
+  proved require in_order(part.notes)
+  claim every tempo: Tempo { (tempo <= result) == has_time(part, tempo) }
+
   var limit = 300
   for at in 1..part.notes.size {
     gap = part.notes[at].start - part.notes[at - 1].start
@@ -37,5 +78,9 @@ fn fastest_tempo(part: Part) -> Int {
 }
 
 fn rerolled(part: Part, tempo: Tempo) -> Part {
+  proved require in_order(part.notes)
+  claim is_replayed(result, part, tempo)
+  claim if has_time(part, tempo) { is_within_speed(result, tempo) }
+
   Part { ..part, strokes: roll.play(part.notes, tempo, part.player.speed) }
 }
