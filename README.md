@@ -65,6 +65,17 @@ longer notes. Ben is printed as `CELLO Ben`, after the unnamed cello, and gets `
 `cello-Ben.wav`, where he takes the unnamed cello's place. He's in `band.wav` too, and changes nobody
 else's part, page or own recording.
 
+## Practicing at another tempo
+    tmp/main songs/saints.song out/saints-80 --practice-tempo 80
+
+That records the same parts, and their clicks, at 80 beats a minute. It takes a whole number from 20 to
+300. The song is still arranged for its own tempo, so the printed parts, the pages and the remarks don't
+change, but for a last remark that gives the tempo. The same notes are rolled, as fast as they would be in
+a song written at 80. The files have their usual names, so use a folder for each tempo.
+
+A tempo above the song's own is refused, as a wrong command, if an accompanying or named player couldn't
+play their part that fast. The message says who, and the fastest tempo that will do.
+
 ## Reading a part
 Each line has a bar's number, its chords, and the counts on which to strike, where a beat is counted
 `1 1e 1& 1a`, and a triplet `1 1+1/3 1+2/3`. This is the lead's part in the song above, where
@@ -108,6 +119,17 @@ These are proved for every song, from the song as it was read to the notes and t
   its first written stroke, is too close to another of their strokes. The list of missed chords has just
   those that they have notes for and never strike, in order. Putting it into words is only tested.
 
+These are proved for every practice tempo:
+- The printed parts and the pages are made from the song as it was read, arranged for its own tempo.
+- The recordings are made from those same notes, at the practice tempo, and the rolls are just those
+  that the notes would get at that tempo. No accompanying or named player has to strike faster than their
+  speed there, and nobody does in a roll.
+- It's refused as too fast just when an accompanying or named player would have no time between two of
+  their notes, which never happens at the song's own tempo or below. Who and what limit the message names
+  is only tested.
+- At the song's own tempo, the recordings are made from the same song and strokes as without the option.
+  That the files are then the same byte for byte is only tested.
+
 These are proved of the parts before they're thinned. Thinning can still cost a slow player a whole chord,
 as above.
 - Each unnamed inner pan plays one note of the chord, or two from a third to a sixth apart, and sits a
@@ -133,7 +155,8 @@ The proofs go a step further toward what the players are given, and stop there:
   included, on the right note and sample, and for nothing else. The sounds themselves, their tuning and
   fading, the clicks and the mix are only tested. Those tests listen for all four players and their
   rolls in each of the five mixes, and a script finds each printed note of the sample song in its
-  player's recording. Others check who is in a named player's recording and in the band's, and how loud.
+  player's recording, at its own tempo and a slower one. Others check who is in a named player's
+  recording and in the band's, and how loud.
 - **The files.** A refused song writes nothing, and a recording or a page is only written by a call that
   replaces a file whole. That each file has the right mix or page, that none replaces the song, and that
   two runs take turns, is only tested.
@@ -142,5 +165,6 @@ That a named player never changes another's part, page or own recording is only 
 pages on generated classes, and the recordings byte for byte on two songs. So are the order in which
 players are printed, and that a run's time grows in step with their number.
 
-Also only tested: reading the song file, which notes a chord's name means, how a tie between voicings is
-settled, the exact speed and length of a roll, and the advice. That no sample clips is checked on every run.
+Also only tested: reading the song file and the options, the limit on a recording's length, which notes a
+chord's name means, how a tie between voicings is settled, the exact speed and length of a roll, and the
+advice. That no sample clips is checked on every run.
