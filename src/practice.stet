@@ -4,7 +4,7 @@ import ./band { Player, Role }
 import ./note { in_order, ticks_per_beat }
 import ./pace { min_gap }
 import ./roll { are_spaced, performs, rolls_are_spaced, rolls_long_notes }
-import ./song { Song, Tempo }
+import ./song { Tempo }
 
 // The player with the lowest limit, and the fastest tempo at which they can play their part.
 pub data TooFast { player: Player, limit: Int }
