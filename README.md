@@ -95,21 +95,21 @@ code is 1 if the song is refused, 2 if the command is wrong or the song's file c
 overwritten, and 3 if output couldn't be written.
 
 ## What's proved, and what's tested
-These are proved for every song, from the song as it was read to the notes and the strokes of the sticks:
-- The unnamed lead's notes are exactly the melody's. It's refused just when their pan lacks one of them.
-- A named lead plays only the melody's notes, at their written times and lengths. One that their pan has
-  is dropped only if it's too close to one that stays and is longer, or else on a stronger beat, or else
-  earlier. Which beats are the stronger is only tested.
-- Every accompanying note belongs to the current chord, and is written to end by the time that it does.
+The proofs start once the song has been read. These hold for every song:
+- The unnamed lead's notes are exactly the melody's. If their pan lacks one, the song is refused.
+- A named lead plays only the melody's notes, at their written times and lengths. A note that their pan
+  has is dropped only if it's too close to one that stays. The longer note wins, then the one on the
+  stronger beat, and then the earlier. Which beats are the stronger is only tested.
+- Every accompanying note belongs to the current chord, and is written to end with that chord or sooner.
 - Nobody is given a note that their pan lacks, or more than two notes at once.
 - Every written note is struck when it starts. It's rolled just if it lasts two beats or more and its
   player can make 5 strokes a second, and a roll strikes only its own notes, within its own time.
 - No accompanying or named player has to strike faster than their speed, even in a roll. Nor does the
   unnamed lead, except from one note of the melody to the next.
-- Each accompanying part is its style's rhythm, less only the strokes that are too close, at that
-  player's own speed, to one that stays and ranks ahead of them, and with only the late strokes and ties
-  below. A part that its player can manage is left as it is. The rhythms themselves, where the ending
-  falls and the strokes' ranks are only tested.
+- Each accompanying part follows its strum's rhythm, and is left whole if its player can manage it. A
+  stroke is dropped only if it's too close, for that player, to one that stays and ranks ahead of it. The
+  only other changes are the late strokes and ties below. The rhythms themselves, where the ending falls
+  and how strokes are ranked are only tested.
 - A chord whose first stroke is thinned out is struck late, on the same notes, on the earliest later beat
   or `&` that has time for it before any of its strokes that stayed. That note lasts until the next stroke
   or the chord's end.
@@ -121,31 +121,34 @@ These are proved for every song, from the song as it was read to the notes and t
 
 These are proved for every practice tempo:
 - The printed parts and the pages are made from the song as it was read, arranged for its own tempo.
-- The recordings are made from those same notes, at the practice tempo, and the rolls are just those
-  that the notes would get at that tempo. No accompanying or named player has to strike faster than their
-  speed there, and nobody does in a roll.
-- It's refused as too fast just when an accompanying or named player would have no time between two of
-  their notes, which never happens at the song's own tempo or below. Who and what limit the message names
-  is only tested.
+- The recordings are made from those same notes, at the practice tempo. They're rolled as they would be
+  in a song written at that tempo, and no roll is too fast for its player.
+- No accompanying or named player has to strike faster than their speed: a tempo is refused as too fast
+  just when one of them couldn't keep up with their part. This is proved for each player who's checked,
+  but that nobody is left out of the check is only tested. So are the player and the limit that the
+  message names.
+- The song's own tempo, or a slower one, is never too fast.
 - At the song's own tempo, the recordings are made from the same song and strokes as without the option.
   That the files are then the same byte for byte is only tested.
 
-These are proved of the parts before they're thinned. Thinning can still cost a slow player a whole chord,
-as above.
-- Each unnamed inner pan plays one note of the chord, or two from a third to a sixth apart, and sits a
-  chord out only if it has none of its notes (a slash note aside). No other such voicing ranks higher, and
-  of all the ways through the song that rank as high, none moves less. A move across a chord that the pan
-  sits out isn't counted. The ranking itself (the third first, and so on) is only tested.
-- The unnamed bass sits a chord out only if its pan has none of the chord's notes. What it plays for the
-  root is the lowest root (or slash note) on its pan, if there is one. Its other notes are of the chord,
-  but which ones is only tested.
-- A named second, cello or bass has the unnamed player's notes, each at its nearest octave on their own
-  pan, or else as their pan's nearest note of the chord, with the lower winning a tie. Of two that aren't
-  then from a third to a sixth apart, they have just the lower. Where the unnamed player sits out, they
-  have their pan's lowest note of the chord, and they sit out only if it has none. Only a bass has a slash
-  note that's outside the chord.
+These are proved of the notes that are chosen for each chord. Thinning comes afterward, and can still cost
+a slow player a whole chord, as above.
+- The unnamed second and cello each play one note of the chord, or two from a third to a sixth apart. One
+  sits a chord out only if their pan has none of its notes (a slash note aside).
+- Together they fill out each chord as well as their pans allow, and no other way of doing that moves less
+  over the whole song. A move across a chord that the pan sits out isn't counted. What counts as filling a
+  chord out best (the third first, and so on) is only tested.
+- The unnamed bass sits a chord out only if its pan has none of the chord's notes. For the root, it plays
+  the lowest root (or slash note) on its pan, if there is one. Both rules are proved for any one chord, but
+  that they're applied to every chord of the song is only tested. So is which other notes of the chord it
+  plays.
+- A named second, cello or bass plays the unnamed player's notes, each at its nearest octave on their own
+  pan. If there's none, they play their pan's nearest note of the chord. The lower note wins a tie. If two
+  notes don't end up from a third to a sixth apart, they play just the lower.
+- Where the unnamed player sits out, a named one plays their pan's lowest note of the chord. They sit out
+  only if it has none. Only a bass plays a slash note that's outside the chord.
 
-The proofs go a step further toward what the players are given, and stop there:
+What the players are given is only partly proved:
 - **The printed parts.** The list that's made for each bar has just the part's notes in that bar, in
   order, and any that's held into it, and marks as rolled just those that are. The list for a page's
   "Notes" line has just the part's notes, and a named lead's "leaves out" list just the melody's notes
@@ -167,4 +170,4 @@ players are printed, and that a run's time grows in step with their number.
 
 Also only tested: reading the song file and the options, the limit on a recording's length, which notes a
 chord's name means, how a tie between voicings is settled, the exact speed and length of a roll, and the
-advice. That no sample clips is checked on every run.
+other remarks. That no sample clips is checked on every run.
