@@ -1,6 +1,6 @@
 // Songs for the tests.
 import ./arrange
-import ./band { Speed }
+import ./band { Role, Speed }
 import ./pitch { Pitch }
 import ./song { Song }
 import ./studio { Studio }
@@ -22,6 +22,9 @@ const usual_settings: List<Text> = [
 pub fn song_text(bars: Str, settings: [Text] = []) -> Text {
   overridden(usual_settings, settings).join("\n") + "\n{bars}\n"
 }
+
+// The settings for a band whose four unnamed players are all of one level.
+pub fn band_of(level: Str) -> List<Text> { Role.all.map(role => "{role.name} player: {level}") }
 
 pub fn overridden(usual: [Text], settings: [Text]) -> List<Text> {
   usual.filter(line => not settings.any(own => own.cut(':').0 == line.cut(':').0)) + settings
