@@ -104,8 +104,13 @@ fn draft_of(stretches: [Stretch], bar_ticks: Int) -> Draft {
 // One count of a printed part. `roll` is how many ticks it says to roll for.
 data Told { at: Int, names: Text, roll: Int? = none }
 
-// Each list but `told` has an item for each bar.
-data Reading { told: List<Told> = [], chords: List<Text> = [], held: List<Text> = [] }
+// `stops` has the ticks on which it says to stop. `chords` and `held` have an item for each bar.
+data Reading {
+  told: List<Told> = [],
+  stops: List<Int> = [],
+  chords: List<Text> = [],
+  held: List<Text> = [],
+}
 
 fn ticks_in(beats: Str) -> Int {
   (above, below) = beats.cut('/')
@@ -120,10 +125,11 @@ fn tick_of(counted: Str) -> Int {
   ticks_in(beat) - 24 + ticks_in(fraction else "0")
 }
 
-fn read_part(sheet: Str, role: Role, bar_ticks: Int) -> Reading {
-  lines = sheet.split_text("\n\n").list()[1 + Int(role)].lines()
-  expect lines[0] == role.name.upper_ascii()
-  var reading = Reading {}
+// `position` is how many parts are printed before this one.
+fn read_part(sheet: Str, position: Int, heading: Str, bar_ticks: Int) -> Reading {
+  lines = sheet.split_text("\n\n").list()[1 + position].lines()
+  expect lines[0] == heading
+  var reading = Reading {}, latest = -1
   for bar, line in lines[1..] {
     [number, chords, phrases] = line.split_text("  ").filter(each => not each.is_blank())
       else panic("{line} doesn't have three columns")
@@ -136,7 +142,13 @@ fn read_part(sheet: Str, role: Role, bar_ticks: Int) -> Reading {
       for word in counts.replace(" (roll ", "(").words() {
         (counted, length) = word.trim_suffix(")").cut('(')
         at = bar * bar_ticks + tick_of(counted)
-        reading.told.push(Told { at, names, roll: length.map(ticks_in) })
+        expect at > latest
+        latest = at
+        if names == "stop" {
+          reading.stops.push(at)
+        } else {
+          reading.told.push(Told { at, names, roll: length.map(ticks_in) })
+        }
       }
     }
   }
@@ -151,7 +163,7 @@ test "the lead is told to play the melody as it was written, under its chords" (
 ) {
   draft = draft_of(stretches, 24 * beats)
   song = sample(draft.bars, ["beats: {beats}", "lead player: {speed}"])
-  reading = read_part(write(song, arrange.arrange(song)), :lead, 24 * beats)
+  reading = read_part(write(song, arrange.arrange(song)), 0, "LEAD", 24 * beats)
   expect reading.told == draft.melody.map(((at, end, names)) => Told {
     at,
     names,
@@ -160,8 +172,8 @@ test "the lead is told to play the melody as it was written, under its chords" (
 
   expect reading.chords.size * 24 * beats == draft.harmony_at.size
   for bar, harmonies in draft.harmony_at.chunks(24 * beats).list() {
-    labels = harmonies.chunks_by(each => each).map(run => run[0].label).filter(each => each != "NC")
-    expect reading.chords[bar] == if labels.is_empty() { "NC" } else { labels.join(" ") }
+    labels = harmonies.chunks_by(each => each).map(run => run[0].label).join(" ")
+    expect reading.chords[bar] == labels.trim_prefix("NC ")
     expect reading.held[bar]
       == match draft.melody.first_where(each => each.0 < 24 * beats * bar < each.1) {
         some((at, end, _)) => if end - at >= 48 and speed >= 5 {
@@ -193,7 +205,7 @@ test "the others are told what their recordings play, which fits the chords, pan
   parts = arrange.arrange(song)
   sheet = write(song, parts)
   for at, role in roles {
-    told = read_part(sheet, role, 24 * beats).told
+    told = read_part(sheet, Int(role), role.name.upper_ascii(), 24 * beats).told
     expect told == as_played(parts.part(role).strokes)
     for index, each in told {
       expect each.names.split('+').count() <= 2
@@ -208,6 +220,37 @@ test "the others are told what their recordings play, which fits the chords, pan
         expect (each.at - told[index - 1].at) * 60 * musicians[at].speed >= 24 * tempo
       }
     }
+  }
+}
+
+test "everyone but a lead is told to stop just where [NC] ends their note partway through a bar" (
+  stretches: [(Stretch, Bool); 8],
+  speeds: [Speed; 4],
+  beats: Beats,
+  tempo: Tempo,
+  style: Style,
+) {
+  var settings: List<Text> = ["beats: {beats}", "tempo: {tempo}", "strum: {style.name}"]
+  for at, role in Role.all { settings.push("{role.name} player P{at}: {speeds[at]}") }
+
+  // About half of the song has no chord.
+  broken = stretches.map(((stretch, is_break)) => Stretch {
+    ..stretch,
+    harmony: if is_break { :silence } else { stretch.harmony },
+  })
+
+  draft = draft_of(broken, 24 * beats)
+  song = sample(draft.bars, settings)
+  parts = arrange.arrange(song)
+  sheet = write(song, parts)
+  for position, part in parts.everyone() {
+    var cut_off = part.strokes
+      .map(stroke => stroke.end)
+      .filter(end => end % (24 * beats) != 0 and draft.harmony_at[end] == :silence)
+    cut_off.dedup()
+    reading = read_part(sheet, position, part.player.label(" ").upper_ascii(), 24 * beats)
+    expect reading.stops == if part.player.role == :lead { [] } else { cut_off }
+    expect reading.told == as_played(part.strokes)
   }
 }
 
