@@ -24,6 +24,7 @@
     recording.
 11. A practice tempo never changes anyone's printed part or page.
 12. With the song's own tempo as the practice tempo, every file is byte for byte what it is without one.
+13. A page says to stop just where `[NC]` ends that accompanying player's note partway through a bar.
 
 ## Other rules
 - A melody that's too fast for the unnamed lead is kept whole. The leader is told which bars are too
@@ -71,11 +72,15 @@
   as altering the melody. A player who can't make 5 strokes a second strikes it once and lets it ring.
 - "Long" goes by beats and not seconds. A roll's strokes fall on 24ths of a beat, so it can be well under
   its player's speed.
-- Only a roll shows its length in a part, though a note that's held over a bar line is marked.
+- Only a roll shows its length in a part, though a note that's held over a bar line is marked, and so
+  is one that `[NC]` stops partway through a bar.
+- A stop is printed in the bar where it falls, as in `let ring, stop on 2`. A player who isn't told to
+  stop doesn't have the same notes named again after the `NC`.
 - A length has to be a whole number of 24ths of a beat.
 - A `~` after a rest, or at the start of the song, is a rest.
 - A setting applies to the whole song, even if it's written between two lines of bars.
-- A part shows `NC` only for a bar that has no chord at all.
+- A part shows `NC` for a bar that has no chord at all, and where `[NC]` stops a chord partway through a
+  bar. It doesn't show one before a bar's first chord.
 - Parts name notes as pans are usually labeled (C# Eb F# Ab Bb), however the song spelled them.
 - In a recording, a note fades for a quarter of a second after its written end. If the first bar starts
   with a rest, the clicks go on through that bar until somebody who's in that recording enters.

@@ -86,6 +86,9 @@ Each line has a bar's number, its chords, and the counts on which to strike, whe
        3  F G7  keep rolling, A4 on 2, B4 on 3, D5 on 4&
        4  C     C5 on 1 (roll 4)
 
+Where `[NC]` stops a chord partway through a bar, everyone's chords show it, as in `F NC G7`. A second,
+cello or bass whose note lasts right up to it is told to stop, as in `C4+G4 on 1, stop on 2, C4+G4 on 3`.
+
 When thinning takes a chord's first stroke, an accompanying player strikes it late if there's time. When
 it takes a stroke that would only have repeated the note just before, that note rings on in its place.
 
@@ -150,10 +153,12 @@ a slow player a whole chord, as above.
 
 What the players are given is only partly proved:
 - **The printed parts.** The list that's made for each bar has just the part's notes in that bar, in
-  order, and any that's held into it, and marks as rolled just those that are. The list for a page's
-  "Notes" line has just the part's notes, and a named lead's "leaves out" list just the melody's notes
-  that their pan lacks, once each and from low to high. Putting the lists into words and onto the page is
-  only tested, by reading back the printed parts of generated songs and the pages of a class of thirty.
+  order, and any that's held into it, and marks as rolled just those that are. It marks a stop on just
+  those that last right up to an `[NC]` partway through that bar, and on none of a lead's. The list for a
+  page's "Notes" line has just the part's notes, and a named lead's "leaves out" list just the melody's
+  notes that their pan lacks, once each and from low to high. Each bar's chords, and putting the lists into
+  words and onto the page, are only tested, by reading back the printed parts of generated songs and the
+  pages of a class of thirty.
 - **The recordings.** Each player's track starts a sound for both sticks of every stroke, rolls
   included, on the right note and sample, and for nothing else. The sounds themselves, their tuning and
   fading, the clicks and the mix are only tested. Those tests listen for all four players and their

@@ -1,9 +1,9 @@
 // Writes the parts out for the players: a line for each bar, with the counts on which to strike.
 import printf
 import ./arrange { Arrangement, Part }
-import ./band { Speed }
+import ./band { Player, Role, Speed }
 import ./bars { as_beats }
-import ./note { Note, in_order, ticks_per_beat }
+import ./note { Grip, Note, in_order, ticks_per_beat }
 import ./pitch
 import ./roll
 import ./song { Song }
@@ -66,11 +66,36 @@ fn chords_in(song: Song, bar: Int) -> Text {
   spans = song.tune.spans
   first = spans.partition_point(span => span.end <= bar * song.bar_ticks())
   after = spans.partition_point(span => span.start < (bar + 1) * song.bar_ticks())
-  if first == after { "NC" } else { spans[first..after].map(span => span.chord.name).join(" ") }
+  if first == after { return "NC" }
+  spans[first..after]
+    .map(span => if is_stop(song, bar, span.end) {
+      "{span.chord.name} NC"
+    } else {
+      span.chord.name
+    })
+    .join(" ")
 }
 
-// A note as its player is told to play it.
-data Cue { note: Note, is_rolled: Bool }
+// The tick is partway through the bar. There's a chord just before it, and none on it.
+spec fn falls_silent(song: Song, bar: Int, tick: Int) -> Bool {
+  bar * song.beats * 24 < tick < (bar + 1) * song.beats * 24
+    and any span in song.tune.spans { span.start < tick <= span.end }
+    and every span in song.tune.spans { not (span.start <= tick < span.end) }
+}
+
+// Whether [NC] stops a chord on this tick, partway through this bar.
+fn is_stop(song: Song, bar: Int, tick: Int) -> Bool {
+  claim result == falls_silent(song, bar, tick)
+
+  spans = song.tune.spans
+  next = spans.partition_point(span => span.start < tick)
+  bar * song.bar_ticks() < tick < (bar + 1) * song.bar_ticks()
+    and spans.get(next - 1)?.end == tick
+    and spans.get(next)?.start != tick
+}
+
+// A note as its player is told to play it in one bar, and whether they're told to stop it there.
+data Cue { note: Note, is_rolled: Bool, is_stopped: Bool }
 
 // What a player is told in one bar. `held` is the note that's still going from an earlier one.
 data Line { held: Cue?, cues: List<Cue> }
@@ -97,6 +122,15 @@ spec fn shows(line: Line, notes: [Note], start: Int, end: Int, speed: Speed) -> 
     }
 }
 
+// Anyone but a lead is told to stop just the notes that last right up to a stop in this bar.
+spec fn shows_stops(line: Line, song: Song, bar: Int, role: Role) -> Bool {
+  every cue: Cue {
+    if line.held == cue or line.cues.has(cue) {
+      cue.is_stopped == (role != :lead and falls_silent(song, bar, cue.note.end))
+    }
+  }
+}
+
 fn line_for(song: Song, part: Part, bar: Int) -> Line {
   proved require in_order(part.notes)
   claim shows(
@@ -106,40 +140,57 @@ fn line_for(song: Song, part: Part, bar: Int) -> Line {
     (bar + 1) * song.beats * 24,
     part.player.speed,
   )
+  claim shows_stops(result, song, bar, part.player.role)
 
   notes = part.notes
   start = bar * song.bar_ticks()
   first = notes.partition_point(each => each.start < start)
   after = notes.partition_point(each => each.start < start + song.bar_ticks())
-  gap = roll.roll_gap(song.tempo, part.player.speed)
-  cues = notes[first..after].map(each => Cue { note: each, is_rolled: roll.is_rolled(each, gap) })
+  cues = notes[first..after].map(each => cue_for(song, part.player, bar, each))
   if notes.get(first - 1) is some(last) and last.end > start {
-    return Line { held: Cue { note: last, is_rolled: roll.is_rolled(last, gap) }, cues }
+    return Line { held: cue_for(song, part.player, bar, last), cues }
   }
 
   Line { held: none, cues }
 }
 
-// Notes in a row that are the same are named once, as in "E4+G4 on 1& 2&, F4+A4 on 3 (roll 2)".
+fn cue_for(song: Song, player: Player, bar: Int, played: Note) -> Cue {
+  Cue {
+    note: played,
+    is_rolled: roll.is_rolled(played, roll.roll_gap(song.tempo, player.speed)),
+    is_stopped: player.role != :lead and is_stop(song, bar, played.end),
+  }
+}
+
+// Notes in a row that are the same are named once, as in "E4+G4 on 1& 2&, F4+A4 on 3 (roll 2)", and
+// again after a stop.
 fn Line.words(self, bar_ticks: Int) -> Text {
-  var phrases = List<Text>()
+  var words = "", named: Grip? = none
   if @held is some(cue) {
-    phrases.push(if cue.is_rolled { "keep rolling" } else { "let ring" })
+    words.add(if cue.is_rolled { "keep rolling" } else { "let ring" })
+    words.add(cue.stop_words(bar_ticks))
   }
 
-  for run in @cues.chunks_by(cue => cue.note.grip) {
-    var phrase = run[0].note.grip.pitches().map(pitch.name).join("+") + " on"
-    for cue in run {
-      phrase.add(" {count(cue.note.start % bar_ticks)}")
-      if cue.is_rolled {
-        phrase.add(" (roll {as_beats(cue.note.end - cue.note.start)})")
-      }
+  for cue in @cues {
+    if named != cue.note.grip {
+      if not words.is_empty() { words.add(", ") }
+      words.add("{cue.note.grip.pitches().map(pitch.name).join("+")} on")
     }
 
-    phrases.push(phrase)
+    words.add(" {count(cue.note.start % bar_ticks)}")
+    if cue.is_rolled {
+      words.add(" (roll {as_beats(cue.note.end - cue.note.start)})")
+    }
+
+    words.add(cue.stop_words(bar_ticks))
+    named = if cue.is_stopped { none } else { cue.note.grip }
   }
 
-  if phrases.is_empty() { "rest" } else { phrases.join(", ") }
+  if words.is_empty() { "rest" } else { words }
+}
+
+fn Cue.stop_words(self, bar_ticks: Int) -> Text {
+  if @is_stopped { ", stop on {count(@note.end % bar_ticks)}" } else { "" }
 }
 
 // Names a tick of a bar as it's counted aloud: "1 e and a 2". Any other is a beat and a fraction.
