@@ -1,5 +1,5 @@
 import ./listen { loudest, strength }
-import ./samples { overridden, recording, sample }
+import ./samples { band_of, overridden, recording, sample }
 
 const five_mixes: List<Text> = ["band", "lead", "second", "cello", "bass"]
 
@@ -146,6 +146,24 @@ test "the clicks stop after a song's first bar, and each bar's first is the high
   }
 
   expect loudest(samples[88_200..110_250]) == 0.0 and loudest(samples[110_250..110_300]) > 0.05
+}
+
+// Each beat, at 120 beats a minute, has a click and then silence.
+fn are_clicks(samples: [F64]) -> Bool {
+  samples.chunks(22_050).all(beat => loudest(beat[..1000]) > 0.1 and loudest(beat[4000..]) == 0.0)
+}
+
+test "there are fifteen clicks before a pickup at the end of the third bar" {
+  settings = band_of("beginner") + ["strum: held"]
+  samples = recorded(sample("| r:4 | r:4 | r:3 G4 | [C] C5:4 |", settings), "lead")
+  expect samples.size == 20 * 22_050 + 11_025
+  expect are_clicks(samples[..15 * 22_050]) and loudest(samples[15 * 22_050 + 4000..][..1000]) > 0.1
+}
+
+test "with one beat in a bar, the count-in is two bars" {
+  samples = recorded(sample("| A4 |", ["beats: 1"]), "band")
+  expect samples.size == 3 * 22_050 + 11_025
+  expect are_clicks(samples[..44_100]) and loudest(samples[48_100..]) > 0.1
 }
 
 test "a pickup between two clicks is on time" {
