@@ -176,6 +176,63 @@ test "a song of rests is silent after its clicks" {
   expect loudest(recorded(sample("| r | r |", ["beats: 1"]), "band")[44_100..]) == 0.0
 }
 
+type FewBeats = Int where 1 <= it <= 3
+type Halves = Int where 0 <= it <= 12
+
+// The melody's one note and then the chord come in after these numbers of half beats, unless the
+// song is over by then. Ana's pan lacks the note, and only Ben's has a note of the chord.
+fn late_entries(beats: FewBeats, note_at: Halves, chord_at: Halves) -> Song {
+  var bars = ""
+  for half in 0..12 {
+    if half % (2 * beats) == 0 { bars.add("| ") }
+    if half == chord_at { bars.add("[F#] ") }
+    bars.add(if half == note_at { "G8:1/2 " } else { "r:1/2 " })
+  }
+
+  sample(bars, [
+    "tempo: 294",
+    "beats: {beats}",
+    "strum: held",
+    "lead pan: G8",
+    "second pan: C8",
+    "cello pan: C8",
+    "bass pan: C8",
+    "lead player Ana: 4",
+    "lead pan Ana: C8",
+    "cello player Ben: 4",
+    "cello pan Ben: F#8",
+  ])
+}
+
+test "every recording has a click on each beat before its first note, and at least two" (
+  beats: FewBeats,
+  note_at: Halves,
+  chord_at: Halves,
+) {
+  song = late_entries(beats, note_at, chord_at)
+  first_notes = [
+    ("band", min(note_at, chord_at)),
+    ("bass", note_at),
+    ("cello-Ben", min(note_at, chord_at)),
+    ("lead-Ana", 12),
+  ]
+  for (name, first_note) in first_notes {
+    // Half a beat is 4,500 samples. A click is over by the 4,000th, and a note isn't.
+    halves = recorded(song, name).chunks(4500).map(half => copy half)
+    count_in = 2 * max(beats, 2)
+    expect halves.size == count_in + 12 + 3
+    for at, half in halves[..count_in + first_note] {
+      expect (loudest(half[..1000]) > 0.1) == (at % 2 == 0) and loudest(half[4000..]) == 0.0
+    }
+
+    if first_note < 12 {
+      expect loudest(halves[count_in + first_note][4000..]) > 0.0
+    } else {
+      expect halves[count_in + 12..].all(half => loudest(half) == 0.0)
+    }
+  }
+}
+
 test "a song that no WAV file can hold is refused" {
   // Each bar lasts 48 seconds, and so does the count-in.
   slow: List<Text> = ["tempo: 20", "beats: 16"]
