@@ -25,6 +25,7 @@
 11. A practice tempo never changes anyone's printed part or page.
 12. With the song's own tempo as the practice tempo, every file is byte for byte what it is without one.
 13. A page says to stop just where `[NC]` ends that accompanying player's note partway through a bar.
+14. Every recording has a click on each beat before its first note, and at least two.
 
 ## Other rules
 - A melody that's too fast for the unnamed lead is kept whole. The leader is told which bars are too
@@ -82,8 +83,9 @@
 - A part shows `NC` for a bar that has no chord at all, and where `[NC]` stops a chord partway through a
   bar. It doesn't show one before a bar's first chord.
 - Parts name notes as pans are usually labeled (C# Eb F# Ab Bb), however the song spelled them.
-- In a recording, a note fades for a quarter of a second after its written end. If the first bar starts
-  with a rest, the clicks go on through that bar until somebody who's in that recording enters.
+- In a recording, a note fades for a quarter of a second after its written end.
+- The first click of each bar is the higher. The last click is cut short if the first note comes before
+  it has died away.
 - Recordings are mono, 16-bit and 44.1 kHz. A song that's too long for a WAV file (13.5 hours), at the
   tempo that it's recorded at, is refused with exit code 1.
 - A refused song writes nothing. Each recording and page is replaced whole or not at all, but a run that

@@ -9,8 +9,10 @@ rolls the long notes, and thins whatever is too fast for its player.
 
 That prints everyone's part, and saves recordings and pages in the folder, replacing any of the same names.
 `band.wav` has everyone in balance, and `lead.wav`, `second.wav`, `cello.wav` and `bass.wav` each bring
-one player forward. They all begin with a bar of clicks. Each player also gets a page, such as
-`cello.txt`, with the title, their part, and a last line that lists the notes to mark on their pan.
+one player forward. They all begin with a bar of clicks, or two bars with `beats: 1`. The clicks go on
+until somebody who's in that recording plays, or to the last bar's end if nobody does. Each player also gets
+a page, such as `cello.txt`, with the title, their part, and a last line that lists the notes to mark on
+their pan.
 
 ## Writing a song
 ```

@@ -10,7 +10,7 @@ import ./wav { SampleCount }
 // One player in a recording. `track` is the position of their track, and of their part.
 data Channel { track: Int, level: F64 }
 
-// One recording. It's the count-in, and then its channels from the tick `entry` on.
+// One recording. It has clicks up to the song's tick `entry`, and its channels from then on.
 pub type Mix {
   pub readonly file_name: Text,
   channels: List<Channel>,
@@ -55,18 +55,21 @@ const block_size = 16_384
 // The song is longer than a WAV file can be.
 pub data TooLong {}
 
-// Only a player who's in a recording can end its count-in.
+// The clicks go on until a player who's in this recording enters, or else to the last bar's end.
 fn Mix.new(name: Str, take channels: List<Channel>, song: Song, parts: [Part]) -> Mix {
-  var entry = song.bar_ticks()
+  var entry: Int = song.tune.length
   for channel in channels {
     if parts[channel.track].strokes.first() is some(first) { entry = min(entry, first.at) }
   }
 
-  count_in = sample_at(song.bar_ticks() + entry, song.tempo)
+  clicks = sample_at(count_in_ticks(song.bar_ticks()) + entry, song.tempo)
   music = end_of(song) - sample_at(entry, song.tempo)
-  length = SampleCount.of(count_in + music) else fail TooLong {}
+  length = SampleCount.of(clicks + music) else fail TooLong {}
   Mix { file_name: "{name}.wav", channels, entry, length }
 }
+
+// The count-in is one bar, or two if a bar has one beat, since a single click gives no tempo.
+fn count_in_ticks(bar_ticks: Int) -> Int { max(bar_ticks, 2 * ticks_per_beat) }
 
 fn end_of(song: Song) -> Int { sample_at(song.tune.length, song.tempo) + track.release }
 
@@ -100,19 +103,17 @@ pub fn Studio.new(song: Song, parts: Arrangement) -> Studio {
   Studio { mixes, tracks, tempo: song.tempo, bar_ticks: song.bar_ticks(), to: end_of(song) }
 }
 
-// A bar of clicks, so that a player can come in on time. If the song's first bar starts with a
-// rest, they go on until the tick at which somebody enters.
-fn Studio.count_in(self, entry: Int) -> List<F64> {
-  var samples = List<F64>()
-  end = @bar_ticks + entry
+// The clicks of the count-in, and of the song up to the mix's entry. That can be hours away, so
+// they're passed on a beat at a time.
+fn Studio.each_click<E>(self, mix: Mix, use: fn([F64]) fails E) {
+  (high, low) = (tone.click(true), tone.click(false))
+  end = count_in_ticks(@bar_ticks) + mix.entry
   for tick in 0..end by ticks_per_beat {
-    next = sample_at(min(tick + ticks_per_beat, end), @tempo)
-    samples += tone.click(tick % @bar_ticks == 0)
-    samples.truncate(next)
-    samples.grow_to(next, 0.0)
+    size = sample_at(min(tick + ticks_per_beat, end), @tempo) - sample_at(tick, @tempo)
+    click = if tick % @bar_ticks == 0 { high[..] } else { low[..] }
+    use(click.first_items(size))
+    if size > click.size { use(List.filled(size - click.size, 0.0)) }
   }
-
-  samples
 }
 
 fn Studio.each_block<E>(self, mix: Mix, use: fn([F64]) fails E) {
@@ -135,6 +136,6 @@ pub fn Studio.record<E>(self, mix: Mix, add: fn([u8]) fails E) {
 
   gain = if peak > 0.0 { full_volume / peak } else { 1.0 }
   add(wav.header(mix.length))
-  add(wav.encode(@count_in(mix.entry), click_volume))
+  @each_click(mix, block => add(wav.encode(block, click_volume)))
   @each_block(mix, block => add(wav.encode(block, gain)))
 }

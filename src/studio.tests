@@ -35,7 +35,7 @@ const hertz = [880.0, 392.0, 164.81, 65.41]
 test "a player's own part stands out, and the others can still be heard" {
   song = sample("| [C] A5 |", one_note_pans + ["beats: 1"])
   featured = each(Role.all)
-  samples = recorded(song, featured.name)[22_050..44_100]
+  samples = recorded(song, featured.name)[44_100..66_150]
   own = strength(samples, hertz[Int(featured)])
   for other in Role.all.filter(role => role != featured) {
     expect own / 30.0 < strength(samples, hertz[Int(other)]) < own / 2.5
@@ -43,7 +43,7 @@ test "a player's own part stands out, and the others can still be heard" {
 }
 
 test "the band's recording has every player, with the tune in front" {
-  samples = recorded(sample("| [C] A5 |", one_note_pans + ["beats: 1"]), "band")[22_050..44_100]
+  samples = recorded(sample("| [C] A5 |", one_note_pans + ["beats: 1"]), "band")[44_100..66_150]
   lead = strength(samples, hertz[0])
   for backing in hertz[1..] { expect lead / 3.0 < strength(samples, backing) < lead }
 }
@@ -138,14 +138,14 @@ test "the clicks go on until somebody who's in that recording enters" {
   if entry < 3 { expect loudest(beats[entry][4000..]) > 0.1 }
 }
 
-test "the clicks stop after a song's first bar, and each bar's first is the higher" {
+test "the clicks go on past a song's first bar, and each bar's first is the higher" {
   samples = recorded(sample("| r:2 | r A4 |", ["beats: 2"]), "band")
-  for beat, click in samples[..88_200].chunks(22_050).list() {
+  for beat, click in samples[..110_250].chunks(22_050).list() {
     expect (strength(click[..1000], 1600.0) > strength(click[..1000], 1200.0)) == (beat % 2 == 0)
     expect loudest(click) > 0.1
   }
 
-  expect loudest(samples[88_200..110_250]) == 0.0 and loudest(samples[110_250..110_300]) > 0.05
+  expect loudest(samples[92_200..110_250]) == 0.0 and loudest(samples[110_250..110_300]) > 0.05
 }
 
 // Each beat, at 120 beats a minute, has a click and then silence.
@@ -168,12 +168,13 @@ test "with one beat in a bar, the count-in is two bars" {
 
 test "a pickup between two clicks is on time" {
   samples = recorded(sample("| r:1/2 A4:1/2 |", ["beats: 1"]), "band")
-  expect samples.size == 44_100 + 11_025
-  expect loudest(samples[27_000..33_076]) == 0.0 and loudest(samples[33_076..33_125]) > 0.05
+  expect samples.size == 66_150 + 11_025
+  expect loudest(samples[49_050..55_126]) == 0.0 and loudest(samples[55_126..55_175]) > 0.05
 }
 
-test "a song of rests is silent after its clicks" {
-  expect loudest(recorded(sample("| r | r |", ["beats: 1"]), "band")[44_100..]) == 0.0
+test "a song of rests has clicks to its last bar's end, and is silent after them" {
+  samples = recorded(sample("| r | r |", ["beats: 1"]), "band")
+  expect are_clicks(samples[..88_200]) and loudest(samples[88_200..]) == 0.0
 }
 
 type FewBeats = Int where 1 <= it <= 3

@@ -21,3 +21,12 @@ for name in ("band", "lead", "second", "cello", "bass"):
     with wave.open(path) as file:
         assert file.getnframes() == (BARS + 1) * 2 * 44100 + 11025
         assert os.path.getsize(path) == 44 + 2 * file.getnframes()
+
+# The clicks last through a silent opening of the same length.
+with open("late.song", "w") as file:
+    file.write("\n".join(lines[:-BARS] + ["| r:4"] * (BARS - 1) + ["| r:3 G4 |"]))
+subprocess.run([os.environ["PROGRAM"], "late.song", "out"], check=True, capture_output=True)
+with wave.open("out/lead.wav") as file:
+    assert file.getnframes() == (BARS + 1) * 2 * 44100 + 11025
+    beats = [file.readframes(22050) for _ in range(4 * (BARS + 1))]
+assert all(any(beat[:2000]) and not any(beat[8000:]) for beat in beats[:-1]) and any(beats[-1][8000:])
