@@ -3,7 +3,7 @@ import server/scenarios {
   CommandResult, check_concurrent, main_host, read_file, read_file_bytes, run_command, write_file,
 }
 import ./band { Role }
-import ./samples { overridden, recording, sample, song_text }
+import ./samples { band_of, overridden, recording, sample, song_text }
 
 fn with_song(text: Str, scene: fn()) {
   scenarios.run(main, autostart: false, files: [("song", text)], scene)
@@ -286,5 +286,42 @@ test "a practice tempo that's too fast for a player is refused" with scenarios {
     }
 
     expect read_file_bytes("out/band.wav") is none and read_file("out/lead.txt") is none
+  })
+}
+
+test "a practice tempo that outruns the unnamed lead is recorded, with a remark" with scenarios {
+  bars = "| [C] C5:1/2 D5:1/2 E5:1/2 F5:1/2 G5:2 | C5:4 |"
+  settings =
+    band_of("beginner") + ["title: Quick Run", "tempo: 100", "strum: held", "cello pan: B2-G4"]
+  sheet = """
+    Quick Run
+    100 beats a minute, 4 in a bar, held strum
+
+    LEAD
+       1  C  C5 on 1, D5 on 1&, E5 on 2, F5 on 2&, G5 on 3
+       2  C  C5 on 1
+
+    SECOND
+       1  C  C4+G4 on 1
+       2  C  C4+G4 on 1
+
+    CELLO
+       1  C  E3+G3 on 1
+       2  C  E3+G3 on 1
+
+    BASS
+       1  C  C2 on 1
+       2  C  C2 on 1
+
+    """
+  remarks = """
+    steelband: lead: at 160, the melody is too fast for the player in bar 1; it fits at tempo 120
+    steelband: recorded at 160 beats a minute
+
+    """
+  with_song(song_text(bars, settings), () => {
+    expect run_command("song out --practice-tempo 160")
+      == CommandResult { stdout: sheet, stderr: remarks }
+    expect read_file_bytes("out/lead.wav") is not none
   })
 }
