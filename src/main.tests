@@ -325,3 +325,27 @@ test "a practice tempo that outruns the unnamed lead is recorded, with a remark"
     expect read_file_bytes("out/lead.wav") is not none
   })
 }
+
+test "whenever a recording is too fast for the unnamed lead, the leader is told" with scenarios {
+  // Either player can just manage their melody at 240. The two tempos come in every order with it.
+  (bars, speed) = each(("| E8:1/2 G8:1/2 |", 8), ("| E8:2/3 G8:1/3 |", 6))
+  (own, tempo) = (each(220, 240, 241, 300), each(220, 240, 241, 300))
+  trouble = "too fast for the player in bar 1; it fits at tempo 240"
+  settings = overridden(tiny_band, ["tempo: {own}", "lead player: {speed}"])
+  with_song(song_text(bars, settings), () => {
+    result = run_command("song out --practice-tempo {tempo}")
+    expect result.exit_code == 0
+    if tempo > 240 { expect result.stderr.contains(trouble) }
+
+    var remarks = ""
+    if own > 240 {
+      remarks.add("steelband: lead: the melody is kept, but is {trouble}\n")
+    }
+
+    if tempo > max(own, 240) {
+      remarks.add("steelband: lead: at {tempo}, the melody is {trouble}\n")
+    }
+
+    expect result.stderr == remarks + "steelband: recorded at {tempo} beats a minute\n"
+  })
+}
