@@ -26,6 +26,7 @@
 12. With the song's own tempo as the practice tempo, every file is byte for byte what it is without one.
 13. A page says to stop just where `[NC]` ends that accompanying player's note partway through a bar.
 14. Every recording has a click on each beat before its first note, and at least two.
+15. Whenever a recording is too fast for the unnamed lead, I'm told.
 
 ## Other rules
 - A melody that's too fast for the unnamed lead is kept whole. The leader is told which bars are too
@@ -124,4 +125,6 @@
   that's the song's own tempo too.
 - A tempo at which an accompanying or named player couldn't play their printed part is a wrong command
   too. The message names a player with the lowest limit, and that limit.
-  The unnamed lead's melody never refuses a tempo, and gets no remark for being too fast at it.
+- The unnamed lead's melody never refuses a tempo. If it's too fast for them at a tempo above the song's
+  own, that's said just before "recorded at", even if it has been said of the song's own tempo too. At a
+  slower tempo that's still too fast, there's only the remark about the song's own.

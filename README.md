@@ -76,7 +76,10 @@ change, but for a last remark that gives the tempo. The same notes are rolled, a
 a song written at 80. The files have their usual names, so use a folder for each tempo.
 
 A tempo above the song's own is refused, as a wrong command, if an accompanying or named player couldn't
-play their part that fast. The message says who, and the fastest tempo that will do.
+play their part that fast. The message says who, and the fastest tempo that will do. If it's only the
+unnamed lead who couldn't, the recordings are made, and there's one more remark before the last:
+
+    steelband: lead: at 160, the melody is too fast for the player in bar 1; it fits at tempo 120
 
 ## Reading a part
 Each line has a bar's number, its chords, and the counts on which to strike, where a beat is counted
@@ -132,7 +135,9 @@ These are proved for every practice tempo:
   just when one of them couldn't keep up with their part. This is proved for each player who's checked,
   but that nobody is left out of the check is only tested. So are the player and the limit that the
   message names.
-- The song's own tempo, or a slower one, is never too fast.
+- The song's own tempo, or a slower one, is never refused as too fast.
+- The check on the unnamed lead finds the melody too fast at a tempo just when two of its notes are too
+  close for them. Which tempos are checked, and the remark's bars and ending, are only tested.
 - At the song's own tempo, the recordings are made from the same song and strokes as without the option.
   That the files are then the same byte for byte is only tested.
 

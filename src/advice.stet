@@ -7,7 +7,10 @@ import ./song { Song, Tempo }
 
 pub fn remarks(song: Song, parts: Arrangement) -> List<Text> {
   var found = List<Text>()
-  if hurried_melody(song) is some(remark) { found.push(remark) }
+  if hurried_melody(song, song.tempo) is some(trouble) {
+    found.push("lead: the melody is kept, but is {trouble}")
+  }
+
   for part in parts.everyone() {
     who = part.player.label(" ")
     if part.dropped > 0 {
@@ -34,15 +37,30 @@ pub fn remarks(song: Song, parts: Arrangement) -> List<Text> {
   found
 }
 
+// These follow the other remarks, which cover any tempo up to the song's own.
+pub fn practice_remarks(song: Song, tempo: Tempo) -> List<Text> {
+  var found = List<Text>()
+  if tempo > song.tempo and hurried_melody(song, tempo) is some(trouble) {
+    found.push("lead: at {tempo}, the melody is {trouble}")
+  }
+
+  found.push("recorded at {tempo} beats a minute")
+  found
+}
+
 fn bar_number(song: Song, tick: Int) -> Int { tick / song.bar_ticks() + 1 }
 
-fn hurried_melody(song: Song) -> Text? {
+// Says where the melody is too fast for the unnamed lead at this tempo, and what would do.
+fn hurried_melody(song: Song, tempo: Tempo) -> Text? {
+  claim (result is none)
+    == pace.is_paced(song.tune.melody, pace.min_gap(tempo, song.player(:lead).speed))
+
   melody = song.tune.melody
   speed = song.player(:lead).speed
-  var bars = List<Text>(), closest = pace.min_gap(song.tempo, speed)
+  var bars = List<Text>(), closest = pace.min_gap(tempo, speed)
   for at in 1..melody.size {
     gap = melody[at].start - melody[at - 1].start
-    if gap < pace.min_gap(song.tempo, speed) {
+    if gap < pace.min_gap(tempo, speed) {
       bars.push("{bar_number(song, melody[at].start)}")
       closest = min(closest, gap)
     }
@@ -52,9 +70,9 @@ fn hurried_melody(song: Song) -> Text? {
   bars.dedup()
   place = if bars.size == 1 { "bar" } else { "bars" }
   remedy = match Tempo.of(closest * 60 * speed / ticks_per_beat) {
-    some(tempo) => "it fits at tempo {tempo}"
+    some(fitting) => "it fits at tempo {fitting}"
     none => "it needs a faster player"
   }
 
-  "lead: the melody is kept, but is too fast for the player in {place} {bars.join(", ")}; {remedy}"
+  "too fast for the player in {place} {bars.join(", ")}; {remedy}"
 }

@@ -1,4 +1,4 @@
-import ./band { Role }
+import ./band { Role, Speed }
 import ./samples { sample }
 
 fn advise(bars: Str, settings: [Text]) -> List<Text> {
@@ -62,4 +62,18 @@ test "each backing player's troubles are reported, down to one stroke" {
 test "a hurried bar is numbered in the song's own meter" {
   expect advise("| C5:2 | C5:2 | C5:1/4 D5:7/4 |", ["beats: 2", "lead player: 4"])
     == ["lead: the melody is kept, but is too fast for the player in bar 3; it fits at tempo 60"]
+}
+
+test "a faster practice tempo gets the bars and the ending of a song that's written at it" (
+  own: Tempo,
+  tempo: Tempo,
+  speed: Speed,
+) {
+  song = sample(with_runs, ["tempo: {own}", "lead player: {speed}"])
+  as_written = advise(with_runs, ["tempo: {tempo}", "lead player: {speed}"])
+  reworded = as_written.map(
+    remark => remark.replace("the melody is kept, but is", "at {tempo}, the melody is")
+  )
+  last: List<Text> = ["recorded at {tempo} beats a minute"]
+  expect practice_remarks(song, tempo) == if tempo > own { reworded + last } else { last }
 }

@@ -100,10 +100,9 @@ fn run(options: Options) {
     fail Stop { code: output_lost, message: "the recordings are incomplete: {e.text()}" }
   }
 
-  for remark in advice.remarks(given, parts) { io.print_error("steelband: {remark}") }
-  if options.practice_tempo is not none {
-    io.print_error("steelband: recorded at {tempo} beats a minute")
-  }
+  var remarks = advice.remarks(given, parts)
+  if options.practice_tempo is not none { remarks += advice.practice_remarks(given, tempo) }
+  for remark in remarks { io.print_error("steelband: {remark}") }
 
   io.with_stdout(add => add(sheet.write(given, parts))) catch e {
     fail Stop { code: output_lost, message: "the printed parts are incomplete: {e.text()}" }
