@@ -77,3 +77,13 @@ test "a faster practice tempo gets the bars and the ending of a song that's writ
   last: List<Text> = ["recorded at {tempo} beats a minute"]
   expect practice_remarks(song, tempo) == if tempo > own { reworded + last } else { last }
 }
+
+test "a stand-in is the last remark, and is given for a missed chord but not for one that's sat out" {
+  settings: List<Text> = ["strum: held", "bass pan: F2", "bass player: 1"]
+  expect advise("| [F] C5 [A#] C5 [G] C5 [Dm] C5 | [Bb] C5:2 [A#] C5:2 |", settings) == [
+    "bass: thinned by 2 strokes to suit the player",
+    "bass: misses A# in bar 1, Dm in bar 1, as the player has no time",
+    "bass: rests during G, as the pan lacks the notes",
+    "bass: has a stand-in for the root of A#, Dm, Bb",
+  ]
+}

@@ -4,7 +4,7 @@ import ./arrange
 import ./band { Role, Speed }
 import ./pitch
 import ./rhythm { Style }
-import ./samples { Harmony, recording, sample }
+import ./samples { Harmony, band_of, recording, sample }
 import ./sheet
 import ./song { Song, Tempo }
 
@@ -248,6 +248,54 @@ test "a named bass keeps the bass line's rhythm, and may play a slash note" {
 
     """
   expect remarks(song) == ["bass Lee: thinned by 10 strokes to suit the player"]
+}
+
+test "each bass who has a stand-in for a root is reported, even if their own pan has the root" {
+  song = class(
+    "| [C] C5:4 | [G7] D5:2 [G/F#] D5:2 | [C] C5:4 |",
+    band_of("beginner") + [
+      "title: Small Bass",
+      "strum: held",
+      "cello pan: B2-G4",
+      "bass pan: D2 E2 G2 A2 B2",
+      "bass player Al: 4",
+      "bass pan Al: C2-F3",
+    ],
+  )
+  expect printed(song) == """
+    Small Bass
+    120 beats a minute, 4 in a bar, held strum
+
+    LEAD
+       1  C        C5 on 1
+       2  G7 G/F#  D5 on 1 3
+       3  C        C5 on 1
+
+    SECOND
+       1  C        C4+E4 on 1
+       2  G7 G/F#  B3+F4 on 1, B3+G4 on 3
+       3  C        C4+G4 on 1
+
+    CELLO
+       1  C        E3+G3 on 1
+       2  G7 G/F#  D3+G3 on 1 3
+       3  C        E3+G3 on 1
+
+    BASS
+       1  C        E2 on 1
+       2  G7 G/F#  G2 on 1 3
+       3  C        E2 on 1
+
+    BASS Al
+       1  C        E2 on 1
+       2  G7 G/F#  G2 on 1 3
+       3  C        E2 on 1
+
+    """
+  expect remarks(song) == [
+    "bass: has a stand-in for the root of C, G/F#",
+    "bass Al: has a stand-in for the root of C, G/F#",
+  ]
 }
 
 test "a named player makes up for thinning, and plays a chord that the unnamed one sits out" {
