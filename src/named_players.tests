@@ -476,3 +476,41 @@ test "a named player with their part's pan and speed has its accompaniment" (les
     expect arrange.Part { ..parts.part(twin.player.role), player: twin.player } == twin
   }
 }
+
+// The chords whose first note in this part isn't the one that their name asks of a bass.
+fn Lesson.off_root(self, part: arrange.Part) -> List<Text> {
+  var labels = List<Text>(), previous = Harmony.silence, is_awaited = false
+  for tick in 0..96 * @bars.size {
+    bar = @bars[tick / 96]
+    harmony = if tick % 96 < bar.change { bar.first } else { bar.second }
+    if harmony != previous { is_awaited = true }
+    previous = harmony
+    if is_awaited and part.notes.first_where(each => each.start == tick) is some(first) {
+      name = pitch.name(first.grip.low)
+      if name[..name.size - 1] != harmony.bass { labels.push_unique(harmony.label) }
+      is_awaited = false
+    }
+  }
+
+  labels
+}
+
+test "whenever a bass has a stand-in for a root, that's their last remark, and nobody else has it" (
+  lesson: Lesson,
+) {
+  song = lesson.song([0, 1, 2, 3, 4])
+  said = remarks(song)
+
+  // Nobody is thinned at this tempo and speed.
+  quick = song.named.map(player => band.Player { ..player, speed: 30 })
+  var expected = List<Text>()
+  for part in arrange.arrange(Song { ..song, tempo: 20, named: quick }).everyone() {
+    labels = lesson.off_root(part)
+    if part.player.role != :bass or labels.is_empty() { continue }
+    who = part.player.label(" ")
+    expected.push("{who}: has a stand-in for the root of {labels.join(", ")}")
+    expect said.filter(remark => remark.starts_with("{who}:")).last() == expected.last()
+  }
+
+  expect said.filter(remark => remark.contains("stand-in")) == expected
+}

@@ -44,13 +44,13 @@ pub fn recording(song: Song, file_name: Str) -> List<u8> {
 }
 
 // Each chord's notes are spelled out here, apart from the program's own reading of its name.
-pub table Harmony | label: Str | letters: Str {
-  c               | "C"        | "C E G"
-  g7              | "G7"       | "G B D F"
-  f_sharp_minor   | "F#m"      | "F# A C#"
-  b_flat_over_c   | "Bb/C"     | "Bb D F C"
-  d9              | "D9"       | "D F# A C E"
-  silence         | "NC"       | ""
+pub table Harmony | label: Str | letters: Str | bass: Str {
+  c               | "C"        | "C E G"      | "C"
+  g7              | "G7"       | "G B D F"    | "G"
+  f_sharp_minor   | "F#m"      | "F# A C#"    | "F#"
+  b_flat_over_c   | "Bb/C"     | "Bb D F C"   | "C"
+  d9              | "D9"       | "D F# A C E" | "D"
+  silence         | "NC"       | ""           | ""
 }
 
 pub data Musician { missing: u16, speed: Speed }
