@@ -26,7 +26,7 @@
 12. With the song's own tempo as the practice tempo, every file is byte for byte what it is without one.
 13. A page says to stop just where `[NC]` ends that accompanying player's note partway through a bar.
 14. Every recording has a click on each beat before its first note, and at least two.
-15. Whenever a recording is too fast for the unnamed lead, I'm told.
+15. Whenever a recording is too fast for the unnamed lead, or a bass has a stand-in for a root, I'm told.
 
 ## Other rules
 - A melody that's too fast for the unnamed lead is kept whole. The leader is told which bars are too
@@ -44,6 +44,10 @@
 - The note after a slash belongs to the chord, but only the bass plays it if it's not otherwise in it.
 - The unnamed bass starts each chord on the lowest root (or slash note) on its pan. If the pan lacks a
   note that the line wants, another note of the chord stands in.
+- A bass, named or not, has a stand-in for a chord's root if their first note in it, before thinning,
+  isn't the root (or the slash note, if there is one). That's their last remark. It lists each such chord
+  once, as the song spells it, in order of first appearance. A chord that they miss can be among them, but
+  not one that they sit out.
 - A pan with no note to play in a chord rests during it.
 - A strum starts again in each bar. A chord that falls between two strums is still struck once.
 - With one beat in a bar, a strum that starts on beat 2 strikes each chord once, however many bars it

@@ -98,9 +98,9 @@ When thinning takes a chord's first stroke, an accompanying player strikes it la
 it takes a stroke that would only have repeated the note just before, that note rings on in its place.
 
 Standard error says which parts were thinned, which chords a player still misses, which a pan has to sit
-out, which notes a named lead's pan lacks, and where the melody is too fast for the unnamed lead. The exit
-code is 1 if the song is refused, 2 if the command is wrong or the song's file can't be read or would be
-overwritten, and 3 if output couldn't be written.
+out, which a bass starts on a stand-in for the root, which notes a named lead's pan lacks, and where the
+melody is too fast for the unnamed lead. The exit code is 1 if the song is refused, 2 if the command is
+wrong or the song's file can't be read or would be overwritten, and 3 if output couldn't be written.
 
 ## What's proved, and what's tested
 The proofs start once the song has been read. These hold for every song:
@@ -126,6 +126,9 @@ The proofs start once the song has been read. These hold for every song:
 - An accompanying player misses a chord that they have notes for only if every beat and `&` in it, after
   its first written stroke, is too close to another of their strokes. The list of missed chords has just
   those that they have notes for and never strike, in order. Putting it into words is only tested.
+- A bass's list of stand-ins has just the chords whose first note in their part, before thinning, isn't the
+  root (or slash note), and nobody else has one. Its order, that no chord is in it twice, and putting it
+  into words are only tested.
 
 These are proved for every practice tempo:
 - The printed parts and the pages are made from the song as it was read, arranged for its own tempo.

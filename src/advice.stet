@@ -32,6 +32,10 @@ pub fn remarks(song: Song, parts: Arrangement) -> List<Text> {
       names = part.left_out.map(pitch.name)
       found.push("{who}: leaves out {names.join(", ")}, as the pan lacks the notes")
     }
+
+    if not part.rootless.is_empty() {
+      found.push("{who}: has a stand-in for the root of {part.rootless.join(", ")}")
+    }
   }
 
   found

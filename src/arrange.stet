@@ -21,6 +21,7 @@ pub data Part {
   dropped: Int = 0,            // how many notes were thinned out, and not struck late
   missed: List<Span> = [],     // the chords that the player has notes for, but no time to strike
   sat_out: List<Text> = [],    // the chords for which the pan has nothing to play
+  rootless: List<Text> = [],   // the chords that a bass starts on a stand-in for the root
   left_out: List<Pitch> = [],  // the melody's notes that a named lead's pan lacks
 }
 
@@ -114,6 +115,22 @@ spec fn lists_misses(missed: [Span], notes: [Note], spans: [Span], shapes: [Shap
     }
 }
 
+// A bass's first note in the chord isn't its root, or its slash note if it has one.
+spec fn lacks_root(span: Span, full: [Note], role: Role) -> Bool {
+  role == :bass and any first in full {
+    mend.is_first(first, span, full) and first.grip.low % 12 != span.chord.bass
+  }
+}
+
+spec fn lists_rootless(names: [Text], full: [Note], spans: [Span], role: Role) -> Bool {
+  every span in spans {
+    if lacks_root(span, full, role) { names.has(span.chord.name) }
+  }
+    and every name in names {
+      any span in spans { span.chord.name == name and lacks_root(span, full, role) }
+    }
+}
+
 // The part is the pattern, played in full on these shapes, but for the strokes that are too close
 // to a weightier one for this player. Those are tied on or struck late, wherever they can be.
 spec fn is_fitted(part: Part, song: Song, player: Player, pattern: Str, shapes: [Shape?]) -> Bool {
@@ -122,6 +139,7 @@ spec fn is_fitted(part: Part, song: Song, player: Player, pattern: Str, shapes: 
       and backing.is_in_full(full, song.tune.spans, shapes, groove(song, pattern))
       and mend.is_mended(part.notes, full, song.tune.spans, min_gap(song.tempo, player.speed))
       and part.dropped == full.size - part.notes.size
+      and lists_rootless(part.rootless, full, song.tune.spans, player.role)
       and if is_paced(full, min_gap(song.tempo, player.speed)) { part.notes == full }
   }
 }
@@ -301,6 +319,7 @@ fn backing_part(song: Song, player: Player, pattern: Str, shapes: [Shape?]) -> P
     dropped: full.size - notes.size,
     missed: missed_chords(notes, spans, shapes),
     sat_out,
+    rootless: rootless_chords(full, spans, player.role),
   }
 }
 
@@ -315,6 +334,21 @@ fn missed_chords(notes: [Note], spans: [Span], shapes: [Shape?]) -> List<Span> {
   }
 
   missed
+}
+
+// `full` is the part before thinning.
+fn rootless_chords(full: [Note], spans: [Span], role: Role) -> List<Text> {
+  proved require in_order(full)
+  claim lists_rootless(result, full, spans, role)
+
+  if role != :bass { return [] }
+  var names = List<Text>()
+  for span in spans {
+    first = mend.during(full, span).first() else continue
+    if first.grip.low % 12 != span.chord.bass { names.push_unique(span.chord.name) }
+  }
+
+  names
 }
 
 fn groove(song: Song, pattern: Str) -> Groove {

@@ -225,7 +225,11 @@ test "the clicks, notes and rolls are those of a song written at the practice te
   with_song(song_text(rolled_bars, rolled_settings(own)), () => {
     result = run_command("song out --practice-tempo {tempo}")
     expect result.exit_code == 0 and result.stdout.starts_with("Untitled\n{own} beats a minute")
-    expect result.stderr == "steelband: recorded at {tempo} beats a minute\n"
+    expect result.stderr == """
+      steelband: bass: has a stand-in for the root of C
+      steelband: recorded at {tempo} beats a minute
+
+      """
     for name in ["band", "lead", "second", "cello", "cello-Ben", "bass"] {
       expect read_file_bytes("out/{name}.wav") == recording(written, "{name}.wav")
     }

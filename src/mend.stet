@@ -144,7 +144,7 @@ fn tied_end(kept: [Note], at: Int, span: Span, full: [Note]) -> Int {
   end
 }
 
-spec fn is_first(first: Note, span: Span, full: [Note]) -> Bool {
+pub spec fn is_first(first: Note, span: Span, full: [Note]) -> Bool {
   starts_in(first, span) and every other in full { not (span.start <= other.start < first.start) }
 }
 

@@ -247,7 +247,11 @@ test "a named bass keeps the bass line's rhythm, and may play a slash note" {
        4  C       C3 on 1 (roll 4)
 
     """
-  expect remarks(song) == ["bass Lee: thinned by 10 strokes to suit the player"]
+  expect remarks(song) == [
+    "bass Lee: thinned by 10 strokes to suit the player",
+    "bass Lee: has a stand-in for the root of Am/F#",
+    "bass Jo: has a stand-in for the root of G/B",
+  ]
 }
 
 test "each bass who has a stand-in for a root is reported, even if their own pan has the root" {
