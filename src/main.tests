@@ -193,6 +193,31 @@ test "a recording or a page never replaces the song" with scenarios {
   })
 }
 
+test "a folder that ends in /. is made, and gets the files" with scenarios {
+  settings = band_of("beginner") + ["title: Dot", "strum: held", "cello pan: B2-G4"]
+  sheet = """
+    Dot
+    120 beats a minute, 4 in a bar, held strum
+
+    LEAD
+       1  C  C5 on 1
+
+    SECOND
+       1  C  C4+G4 on 1
+
+    CELLO
+       1  C  E3+G3 on 1
+
+    BASS
+       1  C  C2 on 1
+
+    """
+  with_song(song_text("| [C] C5:4 |", settings), () => {
+    expect run_command("song out/.") == CommandResult { stdout: sheet }
+    expect read_file_bytes("out/band.wav") is not none and read_file("out/lead.txt") is not none
+  })
+}
+
 test "a folder that can't be made is reported" with scenarios {
   with_song(short_song, () => {
     write_file("taken", "")
