@@ -218,6 +218,23 @@ test "a folder that ends in /. is made, and gets the files" with scenarios {
   })
 }
 
+test "however a folder is spelled, it's made and filled, and the song isn't replaced"
+    with scenarios {
+  (start, plain) = each(("out", "out/"), ("./new/./out", "new/out/"), (".", ""))
+  folder = start + each("", "/", "/.", "/./", "/./.", "//.")
+  text = song_text("| G8 |", tiny_band)
+  with_song(text, () => {
+    expect run_command("song {folder}").exit_code == 0
+    expect read_file_bytes("{plain}band.wav") == recording(song.parse(text), "band.wav")
+    expect read_file("{plain}lead.txt") is some(page) and page.ends_with("\nNotes: G8\n")
+
+    write_file("{plain}lead.txt", text)
+    expect run_command("{plain}lead.txt {folder}")
+      == CommandResult { exit_code: 2, stderr: "steelband: lead.txt would overwrite the song\n" }
+    expect read_file("{plain}lead.txt") == text
+  })
+}
+
 test "a folder that can't be made is reported" with scenarios {
   with_song(short_song, () => {
     write_file("taken", "")
