@@ -96,6 +96,7 @@
 - A refused song writes nothing. Each recording and page is replaced whole or not at all, but a run that
   fails partway can leave some old ones beside the new. Two runs into one folder take turns. If any of
   the files would replace the song, none is written.
+- A folder works the same however its path is spelled, so `out`, `out/` and `out/.` are all one.
 - Nothing is removed from the folder, so the page and recording of a player who has left the song stay.
 
 ### Named players

@@ -114,8 +114,9 @@ fn save_files(recorder: Studio, pages: [Page], options: Options) {
   claim never uses files except [io.make_folders, io.lock, io.is_same_file, io.save_with]
   claim never (fails Stop { code: 1, .. })
 
-  folder = options.folder.path()
-  io.make_folders(folder)
+  // This isn't a Path, since one that ends in "/." is invalid once it has the lock's slash.
+  folder = options.folder.setting()
+  io.make_folders("{folder}")
   _lock = io.lock("{folder}/")  // Two runs at once mustn't leave some files from each.
   for name in recorder.mixes.map(mix => mix.file_name) + pages.map(page => page.file_name) {
     if io.is_same_file(options.song.path(), "{folder}/{name}") {
