@@ -1,9 +1,7 @@
 # Notes
 
 ## Open questions
-- May a practice tempo be faster than a player can play their part? The ticket allows 20 to 300 and
-  doesn't let the parts change, but it doesn't lift rule 5. So for now such a tempo is refused, and I'm
-  told the fastest that will do. The song's own tempo, or any slower one, is never refused for this.
+None.
 
 ## Rules that must always hold
 1. The unnamed lead plays my melody as I wrote it: the same notes, at the same times, for as long.
@@ -67,7 +65,7 @@
   pitches and lasts right up to it, the two are tied: that note goes on to where the dropped one would
   have ended. Several in a row can be tied on. A chord that's spelled another way is a new chord.
 - A late or tied note is printed, rolled and recorded like any other of its length. "Thinned by N
-  strokes" counts a tied stroke, but not a late one.
+  strokes" counts a tied stroke, but not a late one, which gets no remark.
 - Which strokes survive thinning is decided first, and none of those moves or goes.
 - Thinning comes after the voicing and the bass line are chosen, so a slow player may miss a whole
   chord, or the bass its root.
@@ -94,8 +92,8 @@
 - Recordings are mono, 16-bit and 44.1 kHz. A song that's too long for a WAV file (13.5 hours), at the
   tempo that it's recorded at, is refused with exit code 1.
 - A refused song writes nothing. Each recording and page is replaced whole or not at all, but a run that
-  fails partway can leave some old ones beside the new. Two runs into one folder take turns. If any of
-  the files would replace the song, none is written.
+  fails or is interrupted partway can leave some old ones beside the new. Two runs into one folder take
+  turns. If any of the files would replace the song, none is written.
 - A folder works the same however its path is spelled, so `out`, `out/` and `out/.` are all one.
 - Nothing is removed from the folder, so the page and recording of a player who has left the song stay.
 

@@ -1,4 +1,5 @@
 # Reviews
+The bug below has been fixed, and the owner has settled every question. NOTES.md has the rules as they stand.
 
 ## 2027-01-07, at 339fb52
 No bug was found.
