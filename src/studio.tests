@@ -182,7 +182,7 @@ type Halves = Int where 0 <= it <= 12
 
 // The melody's one note and then the chord come in after these numbers of half beats, unless the
 // song is over by then. Ana's pan lacks the note, and only Ben's has a note of the chord.
-fn late_entries(beats: FewBeats, note_at: Halves, chord_at: Halves) -> Song {
+fn late_entries(beats: FewBeats, note_at: Halves, chord_at: Halves, ben_speed: Int = 30) -> Song {
   var bars = ""
   for half in 0..12 {
     if half % (2 * beats) == 0 { bars.add("| ") }
@@ -200,7 +200,7 @@ fn late_entries(beats: FewBeats, note_at: Halves, chord_at: Halves) -> Song {
     "bass pan: C8",
     "lead player Ana: 4",
     "lead pan Ana: C8",
-    "cello player Ben: 4",
+    "cello player Ben: {ben_speed}",
     "cello pan Ben: F#8",
   ])
 }
@@ -232,6 +232,15 @@ test "every recording has a click on each beat before its first note, and at lea
       expect halves[count_in + 12..].all(half => loudest(half) == 0.0)
     }
   }
+}
+
+test "the clicks go on past a first stroke that's thinned out" {
+  // Ben's stroke on beat 3 gives way to the ending, so the melody is first, half a beat later.
+  song = late_entries(3, 5, 4, ben_speed: 4)
+  expect arrange.arrange(song).named[1].notes.map(each => each.start) == [72]
+  halves = recorded(song, "cello-Ben")[10 * 4500..]
+  expect loudest(halves[..1000]) > 0.1 and loudest(halves[4000..4500]) == 0.0
+  expect loudest(halves[8500..9000]) > 0.0
 }
 
 test "a song that no WAV file can hold is refused" {
