@@ -111,14 +111,14 @@ spec fn lists_misses(missed: [Span], notes: [Note], spans: [Span], shapes: [Shap
     and spans_in_order(missed)
     and every span in missed { spans.has(span) }
     and every at, span in spans {
-      missed.has(span) == (shapes[at] is not none and mend.is_silent(notes, span))
+      missed.has(span) == (shapes[at] is not none and tune.is_silent(notes, span))
     }
 }
 
 // A bass's first note in the chord isn't its root, or its slash note if it has one.
 spec fn lacks_root(span: Span, full: [Note], role: Role) -> Bool {
   role == :bass and any first in full {
-    mend.is_first(first, span, full) and first.grip.low % 12 != span.chord.bass
+    tune.is_first(first, span, full) and first.grip.low % 12 != span.chord.bass
   }
 }
 
@@ -330,7 +330,7 @@ fn missed_chords(notes: [Note], spans: [Span], shapes: [Shape?]) -> List<Span> {
 
   var missed = List<Span>()
   for at, span in spans {
-    if shapes[at] is not none and mend.during(notes, span).is_empty() { missed.push(span) }
+    if shapes[at] is not none and tune.during(notes, span).is_empty() { missed.push(span) }
   }
 
   missed
@@ -344,7 +344,7 @@ fn rootless_chords(full: [Note], spans: [Span], role: Role) -> List<Text> {
   if role != :bass { return [] }
   var names = List<Text>()
   for span in spans {
-    first = mend.during(full, span).first() else continue
+    first = tune.during(full, span).first() else continue
     if first.grip.low % 12 != span.chord.bass { names.push_unique(span.chord.name) }
   }
 

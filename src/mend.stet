@@ -1,24 +1,18 @@
 // Makes up for the strokes that thinning took. Here `full` is a part before it was thinned, and
 // `kept` is what stayed.
 import ./backing { accompanies }
-import ./note { Note, in_order, ticks_per_beat }
+import ./note { Note, count_before, in_order, ticks_per_beat }
 import ./pace { is_paced }
 import ./pitch { Pitch }
-import ./tune { Span, spans_in_order }
+import ./tune { Span, during, is_first, is_silent, spans_in_order, starts_in }
 
 // A late stroke goes on a beat or an "&".
 const half_beat = ticks_per_beat / 2
-
-spec fn starts_in(each: Note, span: Span) -> Bool { span.start <= each.start < span.end }
 
 spec fn are_in_chords(notes: [Note], spans: [Span]) -> Bool {
   every each in notes {
     any span in spans { starts_in(each, span) and each.end <= span.end }
   }
-}
-
-pub spec fn is_silent(notes: [Note], span: Span) -> Bool {
-  every each in notes { not starts_in(each, span) }
 }
 
 // A chord that had strokes is left with none only if, on every beat and "&" after the first of
@@ -61,21 +55,6 @@ pub fn thin_and_mend(full: [Note], spans: [Span], gap: Int, pan: ProofOnly<[Pitc
   }
 
   notes
-}
-
-// Returns the notes that start during the chord.
-pub fn during(notes: [Note], span: Span) -> [Note] {
-  proved require in_order(notes)
-
-  notes[count_before(notes, span.start)..count_before(notes, span.end)]
-}
-
-fn count_before(notes: [Note], tick: Int) -> Int {
-  proved require in_order(notes)
-  claim 0 <= result <= notes.size
-  claim every at, each in notes { (at < result) == (each.start < tick) }
-
-  notes.partition_point(each => each.start < tick)
 }
 
 // The dropped stroke would only have repeated the note, in the same chord.
@@ -142,10 +121,6 @@ fn tied_end(kept: [Note], at: Int, span: Span, full: [Note]) -> Int {
   }
 
   end
-}
-
-pub spec fn is_first(first: Note, span: Span, full: [Note]) -> Bool {
-  starts_in(first, span) and every other in full { not (span.start <= other.start < first.start) }
 }
 
 // The tick is a later beat or "&" in the chord. It comes before any of the chord's strokes that

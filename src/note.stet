@@ -23,6 +23,15 @@ pub spec fn in_order(notes: [Note]) -> Bool {
   }
 }
 
+// How many of the notes start before the tick.
+pub fn count_before(notes: [Note], tick: Int) -> Int {
+  proved require in_order(notes)
+  claim 0 <= result <= notes.size
+  claim every at, each in notes { (at < result) == (each.start < tick) }
+
+  notes.partition_point(each => each.start < tick)
+}
+
 pub spec fn strike(notes: [Note], struck: Pitch) -> Bool {
   any each in notes { each.grip.low == struck or each.grip.high == struck }
 }

@@ -1,6 +1,6 @@
 // A melody and its chords, built up from start to finish.
 import ./chord { Chord }
-import ./note { Grip, Note, in_order }
+import ./note { Grip, Note, count_before, in_order }
 import ./pitch { Pitch }
 
 // The time for which one chord lasts.
@@ -11,6 +11,25 @@ pub spec fn spans_in_order(spans: [Span]) -> Bool {
   every later in 0..spans.size {
     every earlier in 0..later { spans[earlier].end <= spans[later].start }
   }
+}
+
+pub spec fn starts_in(each: Note, span: Span) -> Bool { span.start <= each.start < span.end }
+
+// Nothing is struck during the chord.
+pub spec fn is_silent(notes: [Note], span: Span) -> Bool {
+  every each in notes { not starts_in(each, span) }
+}
+
+// The note starts during the chord, and no other does so sooner.
+pub spec fn is_first(first: Note, span: Span, notes: [Note]) -> Bool {
+  starts_in(first, span) and every other in notes { not (span.start <= other.start < first.start) }
+}
+
+// Returns the notes that start during the chord.
+pub fn during(notes: [Note], span: Span) -> [Note] {
+  proved require in_order(notes)
+
+  notes[count_before(notes, span.start)..count_before(notes, span.end)]
 }
 
 // A gap in the melody is a rest, and a gap in the spans has no chord.
