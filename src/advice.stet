@@ -1,5 +1,5 @@
 // Tells the band leader where the song asks more than a player or a pan can give.
-import ./arrange { Arrangement }
+import ./arrangement { Arrangement }
 import ./note { ticks_per_beat }
 import ./pace
 import ./pitch

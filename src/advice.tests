@@ -1,3 +1,4 @@
+import ./arrange
 import ./band { Role, Speed }
 import ./samples { sample }
 

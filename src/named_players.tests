@@ -1,6 +1,7 @@
 // What named players are given, from the song's text to their printed parts.
 import ./advice
 import ./arrange
+import ./arrangement { Part }
 import ./band { Role, Speed }
 import ./pitch
 import ./rhythm { Style }
@@ -477,12 +478,12 @@ test "a named player with their part's pan and speed has its accompaniment" (les
   twins = song.players[1..].map(player => band.Player { ..player, name: "Twin" })
   parts = arrange.arrange(Song { ..song, named: twins })
   for twin in parts.named {
-    expect arrange.Part { ..parts.part(twin.player.role), player: twin.player } == twin
+    expect Part { ..parts.part(twin.player.role), player: twin.player } == twin
   }
 }
 
 // The chords whose first note in this part isn't the one that their name asks of a bass.
-fn Lesson.off_root(self, part: arrange.Part) -> List<Text> {
+fn Lesson.off_root(self, part: Part) -> List<Text> {
   var labels = List<Text>(), previous = Harmony.silence, is_awaited = false
   for tick in 0..96 * @bars.size {
     bar = @bars[tick / 96]

@@ -1,5 +1,6 @@
 // Plays an arrangement at a tempo other than the one that it was arranged for.
-import ./arrange { Arrangement, Part, has_time, is_arranged_for }
+import ./arrange { has_time, is_arranged_for }
+import ./arrangement { Arrangement, Part }
 import ./band { Player, Role }
 import ./note { in_order, ticks_per_beat }
 import ./pace { min_gap }

@@ -1,3 +1,4 @@
+import ./arrange
 import ./band { Role }
 import ./rhythm { Style }
 import ./samples { Musician, pan_with_gaps, sample }

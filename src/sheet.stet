@@ -1,6 +1,6 @@
 // Writes the parts out for the players: a line for each bar, with the counts on which to strike.
 import printf
-import ./arrange { Arrangement, Part }
+import ./arrangement { Arrangement, Part }
 import ./band { Player, Role, Speed }
 import ./bars { as_beats }
 import ./note { Grip, Note, in_order, ticks_per_beat }

@@ -1,3 +1,4 @@
+import ./arrange
 import ./band { Role }
 import ./rhythm { Style }
 import ./samples { Harmony, Musician, pan_with_gaps, sample }

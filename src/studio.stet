@@ -1,5 +1,5 @@
 // Mixes the parts into recordings: one of the band, and one that features each player.
-import ./arrange { Arrangement, Part }
+import ./arrangement { Arrangement, Part }
 import ./band { Role }
 import ./note { ticks_per_beat }
 import ./song { Song, Tempo }

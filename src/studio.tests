@@ -1,3 +1,4 @@
+import ./arrange
 import ./listen { loudest, strength }
 import ./samples { band_of, overridden, recording, sample }
 
