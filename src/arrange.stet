@@ -11,8 +11,8 @@ import ./pitch { Pitch }
 import ./refit
 import ./rhythm { Groove }
 import ./roll { are_spaced, performs, rolls_are_spaced, rolls_long_notes }
+import ./shortfall { lists_lacking, lists_misses, lists_rootless }
 import ./song { Song, Tempo }
-import ./tune { Span, spans_in_order }
 import ./voicing { is_smoothest }
 
 // The melody's notes that the lead pan lacks, from low to high.
@@ -73,33 +73,6 @@ spec fn is_good_backing(part: Part, song: Song, player: Player) -> Bool {
     and is_well_rolled(part, song, player)
 }
 
-// The chords that are listed as missed are just those that the player has notes for and never
-// strikes.
-spec fn lists_misses(missed: [Span], notes: [Note], spans: [Span], shapes: [Shape?]) -> Bool {
-  shapes.size == spans.size
-    and spans_in_order(missed)
-    and every span in missed { spans.has(span) }
-    and every at, span in spans {
-      missed.has(span) == (shapes[at] is not none and tune.is_silent(notes, span))
-    }
-}
-
-// A bass's first note in the chord isn't its root, or its slash note if it has one.
-spec fn lacks_root(span: Span, full: [Note], role: Role) -> Bool {
-  role == :bass and any first in full {
-    tune.is_first(first, span, full) and first.grip.low % 12 != span.chord.bass
-  }
-}
-
-spec fn lists_rootless(names: [Text], full: [Note], spans: [Span], role: Role) -> Bool {
-  every span in spans {
-    if lacks_root(span, full, role) { names.has(span.chord.name) }
-  }
-    and every name in names {
-      any span in spans { span.chord.name == name and lacks_root(span, full, role) }
-    }
-}
-
 // The part is the pattern, played in full on these shapes, but for the strokes that are too close
 // to a weightier one for this player. Those are tied on or struck late, wherever they can be.
 spec fn is_fitted(part: Part, song: Song, player: Player, pattern: Str, shapes: [Shape?]) -> Bool {
@@ -128,13 +101,6 @@ spec fn follows(part: Part, song: Song, player: Player, pattern: Str, written: [
 spec fn all_follow(named: [Part], song: Song, role: Role, pattern: Str, written: [Shape?]) -> Bool {
   every part in named {
     if part.player.role == role { follows(part, song, part.player, pattern, written) }
-  }
-}
-
-// The pitches are those that the notes have and the pan doesn't, once each, from low to high.
-spec fn lists_lacking(pitches: [Pitch], notes: [Note], pan: [Pitch]) -> Bool {
-  note.are_rising(pitches) and every struck: Pitch {
-    pitches.has(struck) == (note.strike(notes, struck) and not pan.has(struck))
   }
 }
 
@@ -228,15 +194,9 @@ fn bass_shapes(song: Song) -> List<Shape?> {
 fn lead_part(song: Song) -> Part {
   player = song.player(:lead)
   notes = song.tune.melody
-  missing = lacking(notes, player.pan)
+  missing = shortfall.lacking_pitches(notes, player.pan)
   if not missing.is_empty() { fail Unplayable { missing } }
   Part { player, notes, strokes: roll.play(notes, song.tempo, player.speed) }
-}
-
-fn lacking(notes: [Note], pan: [Pitch]) -> List<Pitch> {
-  claim lists_lacking(result, notes, pan)
-
-  note.pitches_in(notes).filter(each => not pan.has(each))
 }
 
 fn named_lead_part(song: Song, player: Player) -> Part {
@@ -249,7 +209,7 @@ fn named_lead_part(song: Song, player: Player) -> Part {
     notes,
     strokes: roll.play(notes, song.tempo, player.speed),
     dropped: written.count(each => player.pan.has(each.grip.low)) - notes.size,
-    left_out: lacking(written, player.pan),
+    left_out: shortfall.lacking_pitches(written, player.pan),
   }
 }
 
@@ -276,48 +236,15 @@ fn backing_part(song: Song, player: Player, pattern: Str, shapes: [Shape?]) -> P
   spans = song.tune.spans
   full = backing.part(spans, shapes, groove(song, pattern), proof_only(player.pan))
   notes = mend.thin_and_mend(full, spans, min_gap(song.tempo, player.speed), proof_only(player.pan))
-  var sat_out = List<Text>()
-  for at, span in spans {
-    if shapes[at] is none { sat_out.push_unique(span.chord.name) }
-  }
-
   Part {
     player,
     notes,
     strokes: roll.play(notes, song.tempo, player.speed),
     dropped: full.size - notes.size,
-    missed: missed_chords(notes, spans, shapes),
-    sat_out,
-    rootless: rootless_chords(full, spans, player.role),
+    missed: shortfall.missed_chords(notes, spans, shapes),
+    sat_out: shortfall.sat_out_chords(spans, shapes),
+    rootless: if player.role == :bass { shortfall.rootless_chords(full, spans) } else { [] },
   }
-}
-
-fn missed_chords(notes: [Note], spans: [Span], shapes: [Shape?]) -> List<Span> {
-  require shapes.size == spans.size
-  proved require in_order(notes), spans_in_order(spans)
-  claim lists_misses(result, notes, spans, shapes)
-
-  var missed = List<Span>()
-  for at, span in spans {
-    if shapes[at] is not none and tune.during(notes, span).is_empty() { missed.push(span) }
-  }
-
-  missed
-}
-
-// `full` is the part before thinning.
-fn rootless_chords(full: [Note], spans: [Span], role: Role) -> List<Text> {
-  proved require in_order(full)
-  claim lists_rootless(result, full, spans, role)
-
-  if role != :bass { return [] }
-  var names = List<Text>()
-  for span in spans {
-    first = tune.during(full, span).first() else continue
-    if first.grip.low % 12 != span.chord.bass { names.push_unique(span.chord.name) }
-  }
-
-  names
 }
 
 fn groove(song: Song, pattern: Str) -> Groove {
