@@ -1,3 +1,4 @@
+import ./band { Role }
 import ./pitch
 import ./rhythm { Style }
 import ./samples { Harmony, Musician, pan_with_gaps, sample }

@@ -3,6 +3,7 @@ import ./chord { Chord }
 import ./note { Grip, Note, in_order }
 import ./pitch { Pitch, PitchClass }
 import ./rhythm { Degree, Groove, Hit }
+import ./song { Song }
 import ./tune { Span, spans_in_order }
 import ./voicing { suits, suits_if_any }
 
@@ -130,4 +131,14 @@ pub fn part(
   }
 
   notes
+}
+
+pub fn groove(song: Song, pattern: Str) -> Groove {
+  Groove { pattern, bar_ticks: song.bar_ticks(), ending: ending(song) }
+}
+
+// The band holds its notes once the last bar, the last chord and the melody's last note have begun.
+fn ending(song: Song) -> Int {
+  last_bar = song.tune.length - song.bar_ticks()
+  max(last_bar, max(song.tune.spans.last()?.start else 0, song.tune.melody.last()?.start else 0))
 }

@@ -1,9 +1,9 @@
 // Plays an arrangement at a tempo other than the one that it was arranged for.
-import ./arrange { has_time, is_arranged_for }
 import ./arrangement { Arrangement, Part }
 import ./band { Player, Role }
 import ./note { in_order, ticks_per_beat }
 import ./pace { min_gap }
+import ./promises { has_time, is_arranged_for }
 import ./roll { are_spaced, performs, rolls_are_spaced, rolls_long_notes }
 import ./song { Tempo }
 
