@@ -11,7 +11,7 @@ pub fn remarks(song: Song, parts: Arrangement) -> List<Text> {
     found.push("lead: the melody is kept, but is {trouble}")
   }
 
-  for part in parts.everyone() {
+  for part in parts.in_printed_order() {
     who = part.player.label(" ")
     if part.dropped > 0 {
       found.push(

@@ -28,11 +28,33 @@ pub fn Arrangement.part(self, role: Role) -> read Part {
   }
 }
 
-// Every part, in the order in which they're printed.
+// The whole band: the unnamed players in their roles' order, and then the named ones. Any other
+// list of the parts is made from this one. A user can tell its order, since it decides who's named
+// when two players have the same limit, and the order in which a recording's sounds are added up.
 pub fn Arrangement.everyone(self) -> List<Part> {
+  claim result.size == Role.all.size + @named.size
+  claim every role: Role { result[unnamed_position(role)] == @part(role) }
+  claim every at, part in @named { result[Role.all.size + at] == part }
+
+  Role.all.map(role => copy @part(role)) + @named
+}
+
+// Where `everyone` has this role's unnamed player.
+pub fn unnamed_position(role: Role) -> Int { Int(role) }
+
+// Each role's named players follow its unnamed one.
+pub fn Arrangement.in_printed_order(self) -> List<Part> {
   claim every part: Part {
     result.has(part) == (@named.has(part) or any role: Role { part == @part(role) })
   }
 
-  Role.all.flat_map(role => [@part(role)] + @named.filter(part => part.player.role == role))
+  var parts = @everyone()
+  parts.sort_by_int(part => Int(part.player.role))
+  parts
+}
+
+pub fn Arrangement.all_but_unnamed_lead(self) -> List<Part> {
+  var parts = @everyone()
+  _ = parts.remove(unnamed_position(:lead))
+  parts
 }

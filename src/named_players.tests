@@ -437,7 +437,7 @@ test "a named player never changes another's part or page" (lesson: Lesson) {
   expect Set.of(pages.map(page => page.file_name)).size == 9
   for fewer in [lesson.song([]), lesson.song([2]), lesson.song([4, 3, 1, 0])] {
     own = arrange.arrange(fewer)
-    expect own.everyone().all(part => parts.everyone().has(part))
+    expect own.in_printed_order().all(part => parts.in_printed_order().has(part))
     expect sheet.pages(fewer, own).all(page => pages.has(page))
   }
 }
@@ -509,7 +509,7 @@ test "whenever a bass has a stand-in for a root, that's their last remark, and n
   // Nobody is thinned at this tempo and speed.
   quick = song.named.map(player => band.Player { ..player, speed: 30 })
   var expected = List<Text>()
-  for part in arrange.arrange(Song { ..song, tempo: 20, named: quick }).everyone() {
+  for part in arrange.arrange(Song { ..song, tempo: 20, named: quick }).in_printed_order() {
     labels = lesson.off_root(part)
     if part.player.role != :bass or labels.is_empty() { continue }
     who = part.player.label(" ")

@@ -27,7 +27,10 @@ spec fn is_within_speed(part: Part, tempo: Tempo) -> Bool {
 pub fn at_tempo(parts: Arrangement, tempo: Tempo) -> Arrangement {
   proved require every role: Role { in_order(parts.part(role).notes) }
   proved require every part in parts.named { in_order(part.notes) }
-  claim succeeds == every part in all_but_lead(parts) { has_time(part, tempo) }
+  claim succeeds
+    == (every role: Role { role == :lead or has_time(parts.part(role), tempo) }
+      and every part in parts.named { has_time(part, tempo) })
+
   claim if succeeds {
     result.named.size == parts.named.size
       and every role: Role { is_replayed(result.part(role), parts.part(role), tempo) }
@@ -35,7 +38,8 @@ pub fn at_tempo(parts: Arrangement, tempo: Tempo) -> Arrangement {
   }
 
   claim if succeeds {
-    every part in all_but_lead(result) { is_within_speed(part, tempo) }
+    every role: Role { role == :lead or is_within_speed(result.part(role), tempo) }
+      and every part in result.named { is_within_speed(part, tempo) }
   }
 
   // The tempo that they were arranged for changes nothing, and a slower one is never too fast.
@@ -45,7 +49,7 @@ pub fn at_tempo(parts: Arrangement, tempo: Tempo) -> Arrangement {
   }
 
   // The melody may ask more of the unnamed lead than they can play, but nobody else may be hurried.
-  others = all_but_lead(parts)
+  others = parts.all_but_unnamed_lead()
   slowest = others.min_by(fastest_tempo) else panic("a band has four players")
   limit = fastest_tempo(slowest)
   if tempo > limit { fail TooFast { player: slowest.player, limit } }
@@ -57,11 +61,6 @@ pub fn at_tempo(parts: Arrangement, tempo: Tempo) -> Arrangement {
     bass: rerolled(parts.bass, tempo),
     named: parts.named.map(part => rerolled(part, tempo)),
   }
-}
-
-// Every part but the unnamed lead's.
-fn all_but_lead(parts: Arrangement) -> List<Part> {
-  [parts.second, parts.cello, parts.bass] + parts.named
 }
 
 // The fastest tempo, up to 300, at which the player has time to get from each note to the next.

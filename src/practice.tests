@@ -87,9 +87,9 @@ test "the notes stay, and the same ones are rolled as a song at that tempo would
     return
   }
 
-  played = at_tempo(parts, tempo).everyone()
+  played = at_tempo(parts, tempo).in_printed_order()
   expect played.size == 8
-  for at, part in parts.everyone() {
+  for at, part in parts.in_printed_order() {
     expect Part { ..played[at], strokes: part.strokes } == part
     speed = part.player.speed
     gap = (24 * tempo).ceil_div(60 * min(speed, 12))

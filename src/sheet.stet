@@ -9,11 +9,11 @@ import ./roll
 import ./song { Song }
 
 pub fn write(song: Song, parts: Arrangement) -> Text {
-  proved require every part in parts.everyone() { in_order(part.notes) }
+  proved require every part in parts.in_printed_order() { in_order(part.notes) }
 
   chords = chord_column(song)
   var sheet = title_lines(song)
-  for part in parts.everyone() { sheet.add("\n{part_lines(song, part, chords)}") }
+  for part in parts.in_printed_order() { sheet.add("\n{part_lines(song, part, chords)}") }
   sheet
 }
 
@@ -21,10 +21,10 @@ pub fn write(song: Song, parts: Arrangement) -> Text {
 pub data Page { file_name: Text, text: Text }
 
 pub fn pages(song: Song, parts: Arrangement) -> List<Page> {
-  proved require every part in parts.everyone() { in_order(part.notes) }
+  proved require every part in parts.in_printed_order() { in_order(part.notes) }
 
   chords = chord_column(song)
-  parts.everyone().map(part => Page {
+  parts.in_printed_order().map(part => Page {
     file_name: "{part.player.label("-")}.txt",
     text: "{title_lines(song)}\n{part_lines(song, part, chords)}\n{notes_line(part)}",
   })

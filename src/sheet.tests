@@ -244,7 +244,7 @@ test "everyone but a lead is told to stop just where [NC] ends their note partwa
   song = sample(draft.bars, settings)
   parts = arrange.arrange(song)
   sheet = write(song, parts)
-  for position, part in parts.everyone() {
+  for position, part in parts.in_printed_order() {
     var cut_off = part.strokes
       .map(stroke => stroke.end)
       .filter(end => end % (24 * beats) != 0 and draft.harmony_at[end] == :silence)

@@ -1,5 +1,5 @@
 // Mixes the parts into recordings: one of the band, and one that features each player.
-import ./arrangement { Arrangement, Part }
+import ./arrangement { Arrangement, Part, unnamed_position }
 import ./band { Role }
 import ./note { ticks_per_beat }
 import ./song { Song, Tempo }
@@ -43,7 +43,7 @@ fn featuring(featured: Int, own_role: Role) -> List<Channel> {
   Role.all.map(role => if role == own_role {
     Channel { track: featured, level: 1.0 }
   } else {
-    Channel { track: Int(role), level: 0.25 * band_level(role) }
+    Channel { track: unnamed_position(role), level: 0.25 * band_level(role) }
   })
 }
 
@@ -73,8 +73,7 @@ fn count_in_ticks(bar_ticks: Int) -> Int { max(bar_ticks, 2 * ticks_per_beat) }
 
 fn end_of(song: Song) -> Int { sample_at(song.tune.length, song.tempo) + track.release }
 
-// The unnamed players' tracks come first, in their roles' order. Every recording stops at sample
-// `to`.
+// The tracks are in the order of `Arrangement.everyone`. Every recording stops at sample `to`.
 pub type Studio {
   pub readonly mixes: List<Mix>,
   tracks: List<Track>,
@@ -85,14 +84,11 @@ pub type Studio {
 
 pub fn Studio.new(song: Song, parts: Arrangement) -> Studio {
   claim if succeeds {
-    result.tracks.size == 4 + parts.named.size
-      and every role: Role {
-        result.tracks[Int(role)].plays(parts.part(role).strokes, song.tempo)
-      }
-      and every at, part in parts.named { result.tracks[4 + at].plays(part.strokes, song.tempo) }
+    result.tracks.size == parts.everyone().size
+      and every at, part in parts.everyone() { result.tracks[at].plays(part.strokes, song.tempo) }
   }
 
-  players = Role.all.map(role => copy parts.part(role)) + parts.named
+  players = parts.everyone()
   var mixes: List<Mix> = [Mix("band", whole_band(players), song, players)]
   for at, part in players {
     mixes.push(Mix(part.player.label("-"), featuring(at, part.player.role), song, players))

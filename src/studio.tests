@@ -79,7 +79,7 @@ fn two_bars(named: [Text]) -> Song {
 fn expect_mix(song: Song, mix: Str, levels: [F64]) {
   var expected = List.filled(144 * 375 + 11_025, 0.0)
   var tones: Tones = Map()
-  for at, part in arrange.arrange(song).everyone() {
+  for at, part in arrange.arrange(song).in_printed_order() {
     Track(part.strokes, 294, edit tones).add_to(edit expected, 0, levels[at])
   }
 
