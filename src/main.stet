@@ -10,7 +10,7 @@ import ./arrange { Unplayable }
 import ./pitch
 import ./practice { TooFast }
 import ./sheet { Page }
-import ./song { BadSong, Song, Tempo }
+import ./song { BadSong, Tempo }
 import ./studio { Studio, TooLong }
 
 // Arranges a melody and its chords for a steel band, records it, and prints the parts.
@@ -47,11 +47,12 @@ fn run(options: Options) {
 
   // The recordings are of those parts, at the practice tempo if there is one. At the song's own
   // tempo, they're made from just what they'd be made from without one.
-  claim before Studio.new(recorded, heard) {
+  claim before Studio.new(recorded, heard, recorded_tempo) {
     any arrange.arrange(written) returned printed {
-      recorded == Song { ..written, tempo: options.practice_tempo else written.tempo }
-        and practice.at_tempo(printed, recorded.tempo) returned heard
-        and if recorded.tempo == written.tempo { heard == printed }
+      recorded == written
+        and recorded_tempo == (options.practice_tempo else written.tempo)
+        and practice.at_tempo(printed, recorded_tempo) returned heard
+        and if recorded_tempo == written.tempo { heard == printed }
     }
   }
 
@@ -88,7 +89,7 @@ fn run(options: Options) {
     }
   }
 
-  recorder = Studio(Song { ..given, tempo }, played) catch TooLong {} {
+  recorder = Studio(given, played, tempo) catch TooLong {} {
     fail Stop {
       code: song_refused,
       message: "{file}: it's too long for a WAV file, which holds 13.5 hours",

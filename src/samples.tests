@@ -35,7 +35,7 @@ pub fn sample(bars: Str, settings: [Text] = []) -> Song {
 }
 
 pub fn recording(song: Song, file_name: Str) -> List<u8> {
-  recorder = Studio(song, arrange.arrange(song))
+  recorder = Studio(song, arrange.arrange(song), song.tempo)
   mix = recorder.mixes.first_where(each => each.file_name == file_name)
     else panic("there's no {file_name}")
   var file = List<u8>()

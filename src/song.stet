@@ -10,7 +10,7 @@ pub type Beats = Int where 1 <= it <= 16    // beats in a bar
 
 pub data Song {
   title: Text,
-  tempo: Tempo,
+  tempo: Tempo,  // as it was written, whatever the tempo of a recording
   beats: Beats,
   style: Style,
   players: List<Player>,  // the unnamed ones: one for each role, in their order

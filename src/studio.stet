@@ -7,6 +7,15 @@ import ./tone
 import ./track { Tones, Track, sample_at }
 import ./wav { SampleCount }
 
+// How the song is laid out in time, at the tempo that it's recorded at. That may not be its own.
+data Timing { tempo: Tempo, bar_ticks: Int, song_ticks: Int }
+
+// The count-in is one bar, or two if a bar has one beat, since a single click gives no tempo.
+fn Timing.count_in_ticks(self) -> Int { max(@bar_ticks, 2 * ticks_per_beat) }
+
+// The sample at which every recording stops, counted from the song's first bar.
+fn Timing.end(self) -> Int { sample_at(@song_ticks, @tempo) + track.release }
+
 // One player in a recording. `track` is the position of their track, and of their part.
 data Channel { track: Int, level: F64 }
 
@@ -56,65 +65,58 @@ const block_size = 16_384
 pub data TooLong {}
 
 // The clicks go on until a player who's in this recording enters, or else to the last bar's end.
-fn Mix.new(name: Str, take channels: List<Channel>, song: Song, parts: [Part]) -> Mix {
-  var entry: Int = song.tune.length
+fn Mix.new(name: Str, take channels: List<Channel>, timing: Timing, parts: [Part]) -> Mix {
+  var entry = timing.song_ticks
   for channel in channels {
     if parts[channel.track].strokes.first() is some(first) { entry = min(entry, first.at) }
   }
 
-  clicks = sample_at(count_in_ticks(song.bar_ticks()) + entry, song.tempo)
-  music = end_of(song) - sample_at(entry, song.tempo)
+  clicks = sample_at(timing.count_in_ticks() + entry, timing.tempo)
+  music = timing.end() - sample_at(entry, timing.tempo)
   length = SampleCount.of(clicks + music) else fail TooLong {}
   Mix { file_name: "{name}.wav", channels, entry, length }
 }
 
-// The count-in is one bar, or two if a bar has one beat, since a single click gives no tempo.
-fn count_in_ticks(bar_ticks: Int) -> Int { max(bar_ticks, 2 * ticks_per_beat) }
+// The tracks are in the order of `Arrangement.everyone`.
+pub type Studio { pub readonly mixes: List<Mix>, tracks: List<Track>, timing: Timing }
 
-fn end_of(song: Song) -> Int { sample_at(song.tune.length, song.tempo) + track.release }
-
-// The tracks are in the order of `Arrangement.everyone`. Every recording stops at sample `to`.
-pub type Studio {
-  pub readonly mixes: List<Mix>,
-  tracks: List<Track>,
-  tempo: Tempo,
-  bar_ticks: Int,
-  to: Int,
-}
-
-pub fn Studio.new(song: Song, parts: Arrangement) -> Studio {
+// Records the parts at `tempo`, which their rolls have to be made for.
+pub fn Studio.new(song: Song, parts: Arrangement, tempo: Tempo) -> Studio {
   claim if succeeds {
     result.tracks.size == parts.everyone().size
-      and every at, part in parts.everyone() { result.tracks[at].plays(part.strokes, song.tempo) }
+      and every at, part in parts.everyone() { result.tracks[at].plays(part.strokes, tempo) }
   }
 
+  timing = Timing { tempo, bar_ticks: song.bar_ticks(), song_ticks: song.tune.length }
   players = parts.everyone()
-  var mixes: List<Mix> = [Mix("band", whole_band(players), song, players)]
+  var mixes: List<Mix> = [Mix("band", whole_band(players), timing, players)]
   for at, part in players {
-    mixes.push(Mix(part.player.label("-"), featuring(at, part.player.role), song, players))
+    mixes.push(Mix(part.player.label("-"), featuring(at, part.player.role), timing, players))
   }
 
   var tones: Tones = Map()
-  tracks = players.map(part => Track(part.strokes, song.tempo, edit tones))
-  Studio { mixes, tracks, tempo: song.tempo, bar_ticks: song.bar_ticks(), to: end_of(song) }
+  tracks = players.map(part => Track(part.strokes, tempo, edit tones))
+  Studio { mixes, tracks, timing }
 }
 
 // The clicks of the count-in, and of the song up to the mix's entry. That can be hours away, so
 // they're passed on a beat at a time.
 fn Studio.each_click<E>(self, mix: Mix, use: fn([F64]) fails E) {
   (high, low) = (tone.click(true), tone.click(false))
-  end = count_in_ticks(@bar_ticks) + mix.entry
+  tempo = @timing.tempo
+  end = @timing.count_in_ticks() + mix.entry
   for tick in 0..end by ticks_per_beat {
-    size = sample_at(min(tick + ticks_per_beat, end), @tempo) - sample_at(tick, @tempo)
-    click = if tick % @bar_ticks == 0 { high[..] } else { low[..] }
+    size = sample_at(min(tick + ticks_per_beat, end), tempo) - sample_at(tick, tempo)
+    click = if tick % @timing.bar_ticks == 0 { high[..] } else { low[..] }
     use(click.first_items(size))
     if size > click.size { use(List.filled(size - click.size, 0.0)) }
   }
 }
 
 fn Studio.each_block<E>(self, mix: Mix, use: fn([F64]) fails E) {
-  for from in sample_at(mix.entry, @tempo)..@to by block_size {
-    var block = List.filled(min(block_size, @to - from), 0.0)
+  to = @timing.end()
+  for from in sample_at(mix.entry, @timing.tempo)..to by block_size {
+    var block = List.filled(min(block_size, to - from), 0.0)
     for channel in mix.channels {
       @tracks[channel.track].add_to(edit block, from, channel.level)
     }

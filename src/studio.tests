@@ -248,7 +248,8 @@ test "a song that no WAV file can hold is refused" {
   // Each bar lasts 48 seconds, and so does the count-in.
   slow: List<Text> = ["tempo: 20", "beats: 16"]
   longest = sample("| r:16 ".repeat(1013), slow)
-  expect Studio(longest, arrange.arrange(longest)).mixes[0].length == 1014 * 48 * 44_100 + 11_025
+  expect Studio(longest, arrange.arrange(longest), 20).mixes[0].length
+    == 1014 * 48 * 44_100 + 11_025
   longer = sample("| r:16 ".repeat(1014), slow)
-  expect Studio(longer, arrange.arrange(longer)) fails TooLong {}
+  expect Studio(longer, arrange.arrange(longer), 20) fails TooLong {}
 }
