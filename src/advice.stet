@@ -1,6 +1,5 @@
 // Tells the band leader where the song asks more than a player or a pan can give.
 import ./arrangement { Arrangement }
-import ./note { ticks_per_beat }
 import ./pace
 import ./pitch
 import ./song { Song, Tempo }
@@ -73,7 +72,7 @@ fn hurried_melody(song: Song, tempo: Tempo) -> Text? {
   if bars.is_empty() { return none }
   bars.dedup()
   place = if bars.size == 1 { "bar" } else { "bars" }
-  remedy = match Tempo.of(closest * 60 * speed / ticks_per_beat) {
+  remedy = match Tempo.of(pace.fastest_tempo(closest, speed)) {
     some(fitting) => "it fits at tempo {fitting}"
     none => "it needs a faster player"
   }

@@ -12,6 +12,14 @@ pub fn min_gap(tempo: Tempo, speed: Speed) -> Int {
   (tempo * ticks_per_beat).ceil_div(60 * speed)
 }
 
+// The inverse of `min_gap`: the fastest tempo at which a player has time for two strokes that are
+// `gap` ticks apart. It may be outside the range that a song can have.
+pub fn fastest_tempo(gap: Int, speed: Speed) -> Int {
+  claim every tempo: Tempo { (tempo <= result) == (gap >= min_gap(tempo, speed)) }
+
+  gap * 60 * speed / ticks_per_beat
+}
+
 pub spec fn is_paced(notes: [Note], gap: Int) -> Bool {
   every at in 1..notes.size { notes[at].start - notes[at - 1].start >= gap }
 }

@@ -11,6 +11,10 @@ test "four strokes a second is just enough for eighth notes at 120" {
   expect min_gap(120, 4) == 12 and min_gap(121, 4) == 13
 }
 
+test "the fastest tempo for a gap is the last one that leaves time for it" {
+  expect fastest_tempo(12, 4) == 120 and fastest_tempo(13, 4) == 130 and fastest_tempo(1, 1) == 2
+}
+
 test "sixteenth notes thin to eighths, and then to beats" {
   sixteenths = [(0, 3), (6, 0), (12, 1), (18, 0), (24, 2), (30, 0), (36, 1), (42, 0), (48, 2)]
   expect thinned(sixteenths, 6).size == 9

@@ -1,11 +1,11 @@
 // Plays an arrangement at a tempo other than the one that it was arranged for.
 import ./arrangement { Arrangement, Part }
 import ./band { Player, Role }
-import ./note { in_order, ticks_per_beat }
+import ./note { in_order }
 import ./pace { min_gap }
 import ./promises { has_time, is_arranged_for }
 import ./roll { are_spaced, performs, rolls_are_spaced, rolls_long_notes }
-import ./song { Tempo }
+import ./song { Tempo, max_tempo }
 
 // The player with the lowest limit, and the fastest tempo at which they can play their part.
 pub data TooFast { player: Player, limit: Int }
@@ -50,8 +50,8 @@ pub fn at_tempo(parts: Arrangement, tempo: Tempo) -> Arrangement {
 
   // The melody may ask more of the unnamed lead than they can play, but nobody else may be hurried.
   others = parts.all_but_unnamed_lead()
-  slowest = others.min_by(fastest_tempo) else panic("a band has four players")
-  limit = fastest_tempo(slowest)
+  slowest = others.min_by(tempo_limit) else panic("a band has four players")
+  limit = tempo_limit(slowest)
   if tempo > limit { fail TooFast { player: slowest.player, limit } }
 
   Arrangement {
@@ -63,15 +63,16 @@ pub fn at_tempo(parts: Arrangement, tempo: Tempo) -> Arrangement {
   }
 }
 
-// The fastest tempo, up to 300, at which the player has time to get from each note to the next.
-fn fastest_tempo(part: Part) -> Int {
+// The fastest tempo, of those that a song can have, at which the player has time to get from each
+// note to the next.
+fn tempo_limit(part: Part) -> Int {
   proved require in_order(part.notes)
   claim every tempo: Tempo { (tempo <= result) == has_time(part, tempo) }
 
-  var limit = 300
+  var limit = max_tempo
   for at in 1..part.notes.size {
     gap = part.notes[at].start - part.notes[at - 1].start
-    limit = min(limit, gap * 60 * part.player.speed / ticks_per_beat)
+    limit = min(limit, pace.fastest_tempo(gap, part.player.speed))
   }
 
   limit

@@ -5,8 +5,10 @@ import ./note { ticks_per_beat }
 import ./rhythm { Style }
 import ./tune { Tune }
 
-pub type Tempo = Int where 20 <= it <= 300  // beats a minute
-pub type Beats = Int where 1 <= it <= 16    // beats in a bar
+pub const max_tempo = 300
+
+pub type Tempo = Int where 20 <= it <= max_tempo  // beats a minute
+pub type Beats = Int where 1 <= it <= 16          // beats in a bar
 
 pub data Song {
   title: Text,
