@@ -13,6 +13,9 @@ pub fn Grip.pitches(self) -> List<Pitch> {
   if @low == @high { [@low] } else { [@low, @high] }
 }
 
+// An accompanying player strikes two notes together only from a minor third to a major sixth apart.
+pub fn is_third_to_sixth(low: Pitch, high: Pitch) -> Bool { 3 <= high - low <= 9 }
+
 // When a part is thinned, a note gives way to one of more weight.
 pub data Note { start: Int, end: Int, grip: Grip, weight: Int = 0 } where 0 <= start < end
 

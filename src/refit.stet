@@ -2,7 +2,7 @@
 import ./backing { Shape }
 import ./band { Player }
 import ./chord { Chord }
-import ./note { Grip }
+import ./note { Grip, is_third_to_sixth }
 import ./pitch { Pitch }
 
 // The player's pan has this note of the chord. A slash note outside the chord is only for basses.
@@ -91,7 +91,7 @@ fn moved(written: Grip, chord: Chord, player: Player) -> Grip {
   one = stand_in(written.low, chord, player)
   other = stand_in(written.high, chord, player)
   (low, high) = (min(one, other), max(one, other))
-  if 3 <= high - low <= 9 { Grip { low, high } } else { Grip.single(low) }
+  if is_third_to_sixth(low, high) { Grip { low, high } } else { Grip.single(low) }
 }
 
 fn stand_in(written: Pitch, chord: Chord, player: Player) -> Pitch {

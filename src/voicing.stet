@@ -1,7 +1,7 @@
 // Chooses the notes of each chord for the second and cello pans.
 import ./chord { Chord }
 import ./movement { Voicing }
-import ./note { Grip }
+import ./note { Grip, is_third_to_sixth }
 import ./pitch { Pitch }
 import ./tune { Span }
 
@@ -92,7 +92,7 @@ fn grips(pan: [Pitch], chord: Chord) -> List<Grip?> {
         }
       }
 
-      if high == low or 3 <= high - low <= 9 { found.push(Grip { low, high }) }
+      if high == low or is_third_to_sixth(low, high) { found.push(Grip { low, high }) }
     }
   }
 
