@@ -3,7 +3,7 @@ import printf
 import ./arrangement { Arrangement, Part }
 import ./band { Player, Role, Speed }
 import ./bars { as_beats }
-import ./note { Grip, Note, in_order, ticks_per_beat }
+import ./note { Grip, Note, count_before, in_order, ticks_per_beat }
 import ./pitch
 import ./roll
 import ./song { Song }
@@ -64,8 +64,9 @@ fn chord_column(song: Song) -> List<Text> {
 
 fn chords_in(song: Song, bar: Int) -> Text {
   spans = song.tune.spans
-  first = spans.partition_point(span => span.end <= bar * song.bar_ticks())
-  after = spans.partition_point(span => span.start < (bar + 1) * song.bar_ticks())
+  (start, end) = song.bar_bounds(bar)
+  first = spans.partition_point(span => span.end <= start)
+  after = spans.partition_point(span => span.start < end)
   if first == after { return "NC" }
   spans[first..after]
     .map(span => if is_stop(song, bar, span.end) {
@@ -88,10 +89,9 @@ fn is_stop(song: Song, bar: Int, tick: Int) -> Bool {
   claim result == falls_silent(song, bar, tick)
 
   spans = song.tune.spans
+  (start, end) = song.bar_bounds(bar)
   next = spans.partition_point(span => span.start < tick)
-  bar * song.bar_ticks() < tick < (bar + 1) * song.bar_ticks()
-    and spans.get(next - 1)?.end == tick
-    and spans.get(next)?.start != tick
+  start < tick < end and spans.get(next - 1)?.end == tick and spans.get(next)?.start != tick
 }
 
 // A note as its player is told to play it in one bar, and whether they're told to stop it there.
@@ -143,9 +143,9 @@ fn line_for(song: Song, part: Part, bar: Int) -> Line {
   claim shows_stops(result, song, bar, part.player.role)
 
   notes = part.notes
-  start = bar * song.bar_ticks()
-  first = notes.partition_point(each => each.start < start)
-  after = notes.partition_point(each => each.start < start + song.bar_ticks())
+  (start, end) = song.bar_bounds(bar)
+  first = count_before(notes, start)
+  after = count_before(notes, end)
   cues = notes[first..after].map(each => cue_for(song, part.player, bar, each))
   if notes.get(first - 1) is some(last) and last.end > start {
     return Line { held: cue_for(song, part.player, bar, last), cues }

@@ -26,6 +26,12 @@ pub fn Song.bar_ticks(self) -> Int { @beats * ticks_per_beat }
 
 pub fn Song.bar_count(self) -> Int { @tune.length / @bar_ticks() }
 
+// The tick on which a bar starts, and the one on which the next would. The first bar is 0.
+pub fn Song.bar_bounds(self, bar: Int) -> (Int, Int) {
+  start = bar * @bar_ticks()
+  (start, start + @bar_ticks())
+}
+
 // The line is none if the fault is something that the whole file lacks.
 pub data BadSong { line: Int?, message: Text }
 
