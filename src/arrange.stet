@@ -7,8 +7,8 @@ import ./mend
 import ./pace { is_paced, min_gap }
 import ./pitch { Pitch }
 import ./promises {
-  all_follow, follows, is_arranged_for, is_fitted, is_good_backing, is_good_named_lead, is_playable,
-  is_well_rolled, is_within_speed, strum_smoothly,
+  all_follow, follows, is_arranged_for, is_good_backing, is_good_named_lead, is_playable,
+  is_well_rolled, is_within_speed, plays_pattern, strum_smoothly,
 }
 import ./refit
 import ./roll
@@ -29,7 +29,7 @@ pub fn arrange(song: Song) -> Arrangement {
   }
 
   claim if succeeds and is_paced(song.tune.melody, min_gap(song.tempo, song.player(:lead).speed)) {
-    is_within_speed(result.lead, song, song.player(:lead))
+    is_within_speed(result.lead, song.tempo)
   }
 
   claim if succeeds {
@@ -41,7 +41,7 @@ pub fn arrange(song: Song) -> Arrangement {
   // The band plays its style's rhythms, and nobody is thinned more than they need to be.
   claim if succeeds {
     strum_smoothly(result, song)
-      and is_fitted(result.bass, song, song.player(:bass), song.style.bass, bass_shapes(song))
+      and plays_pattern(result.bass, song, song.player(:bass), song.style.bass, bass_shapes(song))
       and all_follow(result.named, song, :bass, song.style.bass, bass_shapes(song))
   }
 
@@ -122,7 +122,7 @@ fn backing_part(song: Song, player: Player, pattern: Str, shapes: [Shape?]) -> P
   }
 
   claim is_good_backing(result, song, player)
-  claim is_fitted(result, song, player, pattern, shapes)
+  claim plays_pattern(result, song, player, pattern, shapes)
 
   spans = song.tune.spans
   full = backing.part(spans, shapes, groove(song, pattern), proof_only(player.pan))

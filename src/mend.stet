@@ -1,5 +1,5 @@
-// Makes up for the strokes that thinning took. Here `full` is a part before it was thinned, and
-// `kept` is what stayed.
+// Makes up for the strokes that thinning took. Here `full` is a part before it was thinned, `kept`
+// is what stayed, and `tied` is what stayed once its ties have been added.
 import ./backing { accompanies }
 import ./note { Note, count_before, in_order, ticks_per_beat }
 import ./pace { is_paced }
@@ -130,7 +130,7 @@ spec fn is_place(
   first: Note,
   span: Span,
   notes: [Note],
-  kept: [Note],
+  tied: [Note],
   gap: Int,
 ) -> Bool {
   tick % 12 == 0
@@ -138,7 +138,7 @@ spec fn is_place(
     and every each in notes {
       if each.start < span.start { each.start + gap <= tick }
     }
-    and every each in kept {
+    and every each in tied {
       if each.start >= span.start { tick + gap <= each.start }
     }
 }
@@ -147,24 +147,24 @@ spec fn is_late(
   late: Note,
   span: Span,
   notes: [Note],
-  kept: [Note],
+  tied: [Note],
   full: [Note],
   gap: Int,
 ) -> Bool {
   any first in full {
     is_first(first, span, full)
       and late.grip == first.grip
-      and is_place(late.start, first, span, notes, kept, gap)
+      and is_place(late.start, first, span, notes, tied, gap)
   }
     and late.end <= span.end
-    and (late.end == span.end or any next in kept { next.start == late.end })
+    and (late.end == span.end or any next in tied { next.start == late.end })
 }
 
 // Wherever there's a place for a late stroke, the chord has been struck by then.
-spec fn wastes_no_place(span: Span, notes: [Note], kept: [Note], full: [Note], gap: Int) -> Bool {
+spec fn wastes_no_place(span: Span, notes: [Note], tied: [Note], full: [Note], gap: Int) -> Bool {
   every first in full {
     every tick in span.start..span.end {
-      if is_first(first, span, full) and is_place(tick, first, span, notes, kept, gap) {
+      if is_first(first, span, full) and is_place(tick, first, span, notes, tied, gap) {
         any each in notes { span.start <= each.start <= tick }
       }
     }
@@ -172,80 +172,80 @@ spec fn wastes_no_place(span: Span, notes: [Note], kept: [Note], full: [Note], g
 }
 
 // The notes are those that stayed, and a late one in the earliest place of each chord that has any.
-spec fn is_struck_late(notes: [Note], kept: [Note], full: [Note], spans: [Span], gap: Int) -> Bool {
-  every each in kept { notes.has(each) }
+spec fn is_struck_late(notes: [Note], tied: [Note], full: [Note], spans: [Span], gap: Int) -> Bool {
+  every each in tied { notes.has(each) }
     and every each in notes {
-      kept.has(each) or any span in spans { is_late(each, span, notes, kept, full, gap) }
+      tied.has(each) or any span in spans { is_late(each, span, notes, tied, full, gap) }
     }
-    and every span in spans { wastes_no_place(span, notes, kept, full, gap) }
+    and every span in spans { wastes_no_place(span, notes, tied, full, gap) }
 }
 
 // A beat that was free in a silent chord would have been a place for its first stroke.
-proof fn had_no_room(span: Span, notes: [Note], kept: [Note], full: [Note], gap: Int) {
-  require gap > 0, in_order(full), wastes_no_place(span, notes, kept, full, gap)
-  require every each in kept { notes.has(each) }
+proof fn had_no_room(span: Span, notes: [Note], tied: [Note], full: [Note], gap: Int) {
+  require gap > 0, in_order(full), wastes_no_place(span, notes, tied, full, gap)
+  require every each in tied { notes.has(each) }
   claim is_missed_only_for_time(span, notes, full, gap)
 }
 
 // Adds a late stroke to each chord whose first was thinned out, if there's a place for one. A late
 // note needs no tie, since it already lasts until the next stroke or the chord's end.
-fn strike_late(kept: [Note], full: [Note], spans: [Span], gap: Int) -> List<Note> {
+fn strike_late(tied: [Note], full: [Note], spans: [Span], gap: Int) -> List<Note> {
   require gap > 0
-  proved require in_order(kept), in_order(full), spans_in_order(spans)
-  proved require is_paced(kept, gap), are_in_chords(kept, spans)
+  proved require in_order(tied), in_order(full), spans_in_order(spans)
+  proved require is_paced(tied, gap), are_in_chords(tied, spans)
   claim in_order(result) and is_paced(result, gap)
-  claim is_struck_late(result, kept, full, spans, gap)
-  claim if kept == full { result == full }
+  claim is_struck_late(result, tied, full, spans, gap)
+  claim if tied == full { result == full }
 
   var notes = List<Note>()
   spec var done = 0, taken = 0
   for at, span in spans {
     invariant done == if at == 0 { 0 } else { spans[at - 1].end }
-    invariant 0 <= taken <= kept.size
-      and every index, each in kept { (index < taken) == (each.start < done) }
+    invariant 0 <= taken <= tied.size
+      and every index, each in tied { (index < taken) == (each.start < done) }
 
     // Even a late stroke leaves time for the next one that stayed.
-    invariant if notes.last() is some(last) and taken < kept.size {
-      last.start + gap <= kept[taken].start
+    invariant if notes.last() is some(last) and taken < tied.size {
+      last.start + gap <= tied[taken].start
     }
 
-    invariant every index in 0..taken { notes.has(kept[index]) }
+    invariant every index in 0..taken { notes.has(tied[index]) }
     invariant every each in notes {
-      kept.has(each) or any index in 0..at { is_late(each, spans[index], notes, kept, full, gap) }
+      tied.has(each) or any index in 0..at { is_late(each, spans[index], notes, tied, full, gap) }
     }
 
-    invariant every index in 0..at { wastes_no_place(spans[index], notes, kept, full, gap) }
-    invariant if kept == full { notes == kept[..taken] }
+    invariant every index in 0..at { wastes_no_place(spans[index], notes, tied, full, gap) }
+    invariant if tied == full { notes == tied[..taken] }
 
-    if late_note(span, notes, kept, full, gap) is some(late) { notes.push(late) }
-    notes.extend(during(kept, span))
+    if late_note(span, notes, tied, full, gap) is some(late) { notes.push(late) }
+    notes.extend(during(tied, span))
     spec done = span.end
-    spec taken = count_before(kept, span.end)
+    spec taken = count_before(tied, span.end)
   }
 
   notes
 }
 
 // `earlier` is what the player strikes before this chord.
-fn late_note(span: Span, earlier: [Note], kept: [Note], full: [Note], gap: Int) -> Note? {
+fn late_note(span: Span, earlier: [Note], tied: [Note], full: [Note], gap: Int) -> Note? {
   require gap > 0
-  proved require in_order(earlier), in_order(kept), in_order(full)
+  proved require in_order(earlier), in_order(tied), in_order(full)
   proved require every each in earlier { each.start < span.start }
   claim if result is some(late) {
-    is_late(late, span, earlier, kept, full, gap) and every each in kept {
+    is_late(late, span, earlier, tied, full, gap) and every each in tied {
       if each.start >= span.start { late.end <= each.start }
     }
   }
 
   claim every first in full {
     every tick in span.start..span.end {
-      if is_first(first, span, full) and is_place(tick, first, span, earlier, kept, gap) {
+      if is_first(first, span, full) and is_place(tick, first, span, earlier, tied, gap) {
         result is some(late) and late.start <= tick
       }
     }
   }
 
-  claim if kept == full { result is none }
+  claim if tied == full { result is none }
 
   first = try during(full, span).first()
   var start = first.start + 1, end = span.end
@@ -253,7 +253,7 @@ fn late_note(span: Span, earlier: [Note], kept: [Note], full: [Note], gap: Int) 
   start = start.round_up(half_beat)
 
   // If the first stroke wasn't thinned out, then it's `next`, and so there's no place.
-  if kept.get(count_before(kept, span.start)) is some(next) {
+  if tied.get(count_before(tied, span.start)) is some(next) {
     if next.start - start < gap { return none }
     end = min(end, next.start)
   }

@@ -3,8 +3,8 @@ import ./arrangement { Arrangement, Part }
 import ./band { Player, Role }
 import ./note { in_order }
 import ./pace { min_gap }
-import ./promises { has_time, is_arranged_for }
-import ./roll { are_spaced, performs, rolls_are_spaced, rolls_long_notes }
+import ./promises { has_time, is_arranged_for, is_within_speed }
+import ./roll { performs, rolls_are_spaced, rolls_long_notes }
 import ./song { Tempo, max_tempo }
 
 // The player with the lowest limit, and the fastest tempo at which they can play their part.
@@ -17,10 +17,6 @@ spec fn is_replayed(played: Part, printed: Part, tempo: Tempo) -> Bool {
     and performs(played.strokes, printed.notes)
     and rolls_long_notes(played.strokes, printed.notes, speed)
     and rolls_are_spaced(played.strokes, min_gap(tempo, speed))
-}
-
-spec fn is_within_speed(part: Part, tempo: Tempo) -> Bool {
-  are_spaced(part.strokes, min_gap(tempo, part.player.speed))
 }
 
 // The notes stay as they're printed. Only the rolls change, so that they neither drag nor rush.

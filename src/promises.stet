@@ -15,8 +15,14 @@ import ./shortfall { lists_lacking, lists_misses, lists_rootless }
 import ./song { Song, Tempo }
 import ./voicing { is_smoothest }
 
+// The player has time to get from each written note to the next.
 pub spec fn has_time(part: Part, tempo: Tempo) -> Bool {
   is_paced(part.notes, min_gap(tempo, part.player.speed))
+}
+
+// The player has time for every stroke too, in a roll or not.
+pub spec fn is_within_speed(part: Part, tempo: Tempo) -> Bool {
+  has_time(part, tempo) and are_spaced(part.strokes, min_gap(tempo, part.player.speed))
 }
 
 spec fn is_played_at(part: Part, tempo: Tempo) -> Bool {
@@ -51,10 +57,6 @@ spec fn never_clashes(part: Part, song: Song) -> Bool {
   }
 }
 
-pub spec fn is_within_speed(part: Part, song: Song, player: Player) -> Bool {
-  are_spaced(part.strokes, min_gap(song.tempo, player.speed)) and has_time(part, song.tempo)
-}
-
 pub spec fn is_well_rolled(part: Part, song: Song, player: Player) -> Bool {
   rolls_long_notes(part.strokes, part.notes, player.speed)
     and rolls_are_spaced(part.strokes, min_gap(song.tempo, player.speed))
@@ -66,7 +68,7 @@ pub spec fn is_good_backing(part: Part, song: Song, player: Player) -> Bool {
     and is_playable(part, player.pan)
     and accompanies(part.notes, song.tune.spans, player.pan)
     and never_clashes(part, song)
-    and is_within_speed(part, song, player)
+    and is_within_speed(part, song.tempo)
     and is_well_rolled(part, song, player)
 }
 
@@ -75,14 +77,14 @@ pub spec fn is_good_named_lead(part: Part, song: Song, player: Player) -> Bool {
   part.player == player
     and melody.is_fitted(part.notes, song.tune.melody, player.pan, song.beats * 24, gap)
     and is_playable(part, player.pan)
-    and is_within_speed(part, song, player)
+    and is_within_speed(part, song.tempo)
     and is_well_rolled(part, song, player)
     and lists_lacking(part.left_out, song.tune.melody, player.pan)
 }
 
 // The part is the pattern, played in full on these shapes, but for the strokes that are too close
 // to a weightier one for this player. Those are tied on or struck late, wherever they can be.
-pub spec fn is_fitted(
+pub spec fn plays_pattern(
   part: Part,
   song: Song,
   player: Player,
@@ -99,7 +101,7 @@ pub spec fn is_fitted(
   }
 }
 
-// The part is fitted to its player in the same way, once the written shapes are on their own pan.
+// The part plays the pattern in the same way, once the written shapes are on their own pan.
 pub spec fn follows(
   part: Part,
   song: Song,
@@ -112,7 +114,7 @@ pub spec fn follows(
       and every at, span in song.tune.spans {
         refit.is_refitted(shapes[at], written[at], span.chord, player)
       }
-      and is_fitted(part, song, player, pattern, shapes)
+      and plays_pattern(part, song, player, pattern, shapes)
   }
 }
 
@@ -136,8 +138,8 @@ pub spec fn strum_smoothly(parts: Arrangement, song: Song) -> Bool {
     second = voicings.map(each => each.second.map(Shape.strummed))
     cello = voicings.map(each => each.cello.map(Shape.strummed))
     is_smoothest(voicings, song.tune.spans, song.player(:second).pan, song.player(:cello).pan)
-      and is_fitted(parts.second, song, song.player(:second), song.style.second, second)
-      and is_fitted(parts.cello, song, song.player(:cello), song.style.cello, cello)
+      and plays_pattern(parts.second, song, song.player(:second), song.style.second, second)
+      and plays_pattern(parts.cello, song, song.player(:cello), song.style.cello, cello)
       and all_follow(parts.named, song, :second, song.style.second, second)
       and all_follow(parts.named, song, :cello, song.style.cello, cello)
   }
