@@ -5,7 +5,7 @@ import ./pitch { Pitch, PitchClass }
 import ./rhythm { Degree, Groove, Hit }
 import ./song { Song }
 import ./tune { Span, spans_in_order }
-import ./voicing { suits, suits_if_any }
+import ./voicing { suits }
 
 // Every note is on the pan, and belongs to a chord that lasts for as long as the note does.
 pub spec fn accompanies(notes: [Note], spans: [Span], pan: [Pitch]) -> Bool {

@@ -10,10 +10,6 @@ pub spec fn suits(grip: Grip, pan: [Pitch], chord: Chord) -> Bool {
   pan.has(grip.low) and pan.has(grip.high) and chord.has(grip.low) and chord.has(grip.high)
 }
 
-pub spec fn suits_if_any(grip: Grip?, pan: [Pitch], chord: Chord) -> Bool {
-  if grip is some(held) { suits(held, pan, chord) }
-}
-
 // One note, or two from a third to a sixth apart, and never a slash note that isn't among the
 // chord's tones. A pan rests only if it has none of those.
 spec fn is_allowed(grip: Grip?, pan: [Pitch], chord: Chord) -> Bool {
@@ -75,7 +71,6 @@ pub spec fn is_smoothest(
 // Every single note of the chord that the pan has, and every pair from a third to a sixth apart.
 // If there's none, the only choice is to rest.
 fn grips(pan: [Pitch], chord: Chord) -> List<Grip?> {
-  claim every grip in result { suits_if_any(grip, pan, chord) }
   claim result.size > 0
   claim every grip: Grip? { result.has(grip) == is_allowed(grip, pan, chord) }
 
@@ -138,10 +133,6 @@ fn distance_from_home(grip: Grip?, pan: [Pitch]) -> Int {
 
 // The voicings of the greatest merit, with those nearest to home first.
 fn options(chord: Chord, second_pan: [Pitch], cello_pan: [Pitch]) -> List<Voicing> {
-  claim every option in result {
-    suits_if_any(option.second, second_pan, chord) and suits_if_any(option.cello, cello_pan, chord)
-  }
-
   claim every voicing: Voicing {
     result.has(voicing) == is_fullest(voicing, chord, second_pan, cello_pan)
   }
@@ -192,11 +183,6 @@ fn options(chord: Chord, second_pan: [Pitch], cello_pan: [Pitch]) -> List<Voicin
 // Returns a voicing for each span.
 pub fn choose(spans: [Span], second_pan: [Pitch], cello_pan: [Pitch]) -> List<Voicing> {
   claim result.size == spans.size
-  claim every at, span in spans {
-    suits_if_any(result[at].second, second_pan, span.chord)
-      and suits_if_any(result[at].cello, cello_pan, span.chord)
-  }
-
   claim is_smoothest(result, spans, second_pan, cello_pan)
 
   movement.least_moving(spans.map(span => options(span.chord, second_pan, cello_pan)))
