@@ -6,7 +6,7 @@ import ./pace { is_paced }
 import ./pitch { Pitch }
 import ./tune { Span, during, is_first, is_silent, spans_in_order, starts_in }
 
-// A late stroke goes on a beat or an "&".
+// A late stroke goes on a beat or an "&". The spec functions write 12, to catch a slip here.
 const half_beat = ticks_per_beat / 2
 
 spec fn are_in_chords(notes: [Note], spans: [Span]) -> Bool {

@@ -2,6 +2,9 @@
 import ./pitch { Pitch }
 
 // This divides evenly into triplets and into thirty-second notes.
+//
+// Claims and spec functions write their numbers out on purpose: 24 for a beat, 48 for two and 12
+// for half of one. If they used the code's constants, a slip in one would change the claim too.
 pub const ticks_per_beat = 24
 
 // What a player's two sticks are over. If they're the same, it's a single note.
@@ -14,6 +17,7 @@ pub fn Grip.pitches(self) -> List<Pitch> {
 }
 
 // An accompanying player strikes two notes together only from a minor third to a major sixth apart.
+// The spec functions in voicing.stet and refit.stet have their own 3 and 9, to catch a slip here.
 pub fn is_third_to_sixth(low: Pitch, high: Pitch) -> Bool { 3 <= high - low <= 9 }
 
 // When a part is thinned, a note gives way to one of more weight.

@@ -48,7 +48,8 @@ pub fn strength(at: Int, bar_ticks: Int) -> Int {
 }
 
 // A chord's first hit gets more than any beat's strength on top, since it's the one that announces
-// the change, and the held ending outweighs the two together.
+// the change, and the held ending outweighs the two together. The claims on `hits` write the first
+// out as 4, to catch a slip here.
 const opening_weight = strongest + 1
 const ending_weight = 2 * opening_weight
 

@@ -4,6 +4,7 @@ import ./note { Grip, Note, in_order, ticks_per_beat }
 import ./pace { is_paced, min_gap }
 import ./song { Tempo }
 
+// The claims below write these three out as 48, 5 and 12, so that they'd catch a slip here.
 const long_note = 2 * ticks_per_beat
 
 // In strokes a second. Anything slower would be heard as separate notes, and not as one long one.
