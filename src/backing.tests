@@ -1,13 +1,13 @@
-import ./band
 import ./bars { BarReader }
 import ./rhythm { Style }
+import ./samples { pan_of }
 
 // Writes the bass part for these bars, and names its notes.
 fn bass_line(bars: Str, notes: Str) -> Text {
   var reader = BarReader(4)
   reader.read_line(bars)
   spans = reader.tune.spans
-  pan = band.parse_pan(notes) else panic("{notes} isn't a pan")
+  pan = pan_of(notes)
   groove = Groove { pattern: Style.calypso.bass, bar_ticks: 96, ending: 9999 }
   part(spans, spans.map(span => bass_shape(span.chord, pan)), groove, proof_only(pan))
     .map(each => pitch.name(each.grip.low))

@@ -3,7 +3,7 @@ import server/scenarios {
   CommandResult, check_concurrent, main_host, read_file, read_file_bytes, run_command, write_file,
 }
 import ./band { Role }
-import ./samples { band_of, overridden, recording, sample, song_text }
+import ./samples { band_of, recording, sample, song_text }
 
 fn with_song(text: Str, scene: fn()) {
   scenarios.run(main, autostart: false, files: [("song", text)], scene)
@@ -257,7 +257,7 @@ test "two runs into one folder act as if one ran after the other" with scenarios
 const rolled_bars = "| r [C] G8 | E8:2 |"
 
 fn rolled_settings(tempo: Int) -> List<Text> {
-  overridden(tiny_band, ["tempo: {tempo}", "beats: 2", "strum: held", "cello player Ben: 7"])
+  tiny_band + ["tempo: {tempo}", "beats: 2", "strum: held", "cello player Ben: 7"]
 }
 
 test "the clicks, notes and rolls are those of a song written at the practice tempo"
@@ -377,7 +377,7 @@ test "whenever a recording is too fast for the unnamed lead, the leader is told"
   (bars, speed) = each(("| E8:1/2 G8:1/2 |", 8), ("| E8:2/3 G8:1/3 |", 6))
   (own, tempo) = (each(220, 240, 241, 300), each(220, 240, 241, 300))
   trouble = "too fast for the player in bar 1; it fits at tempo 240"
-  settings = overridden(tiny_band, ["tempo: {own}", "lead player: {speed}"])
+  settings = tiny_band + ["tempo: {own}", "lead player: {speed}"]
   with_song(song_text(bars, settings), () => {
     result = run_command("song out --practice-tempo {tempo}")
     expect result.exit_code == 0

@@ -9,19 +9,16 @@ import ./samples { Harmony, band_of, recording, sample }
 import ./sheet
 import ./song { Song, Tempo }
 
-fn class(bars: Str, settings: [Text]) -> Song {
-  sample(bars, samples.overridden(["cello pan: C3-G4"], settings))
-}
-
 fn printed(song: Song) -> Text { sheet.write(song, arrange.arrange(song)) }
 
 fn remarks(song: Song) -> List<Text> { advice.remarks(song, arrange.arrange(song)) }
 
 test "each named player is thinned and rolled for their own speed" {
-  song = class("| [C] E5 G5 [G7] F5 D5 | [C] C5:4 |", [
+  song = sample("| [C] E5 G5 [G7] F5 D5 | [C] C5:4 |", [
     "title: Mixed Class",
     "tempo: 126",
     "strum: calypso",
+    "cello pan: C3-G4",
     "second player: beginner",
     "cello player Zoe: 2",
     "second player Mary-Ann: advanced",
@@ -75,9 +72,10 @@ test "each named player is thinned and rolled for their own speed" {
 test "a named lead leaves out what their pan lacks, and the rest is thinned" {
   bars = "| [C] E5:3/4 E5:1/4 G5:1/2 E5:1/4 D5:1/4 C5:1/4 D5:1/4 E5:1/4 F5:1/4 G5 "
     + "| [G7] F#5:1/4 G5:1/4 F5:1/2 D5:1/4 F5:3/4 B4:2 | [C] C5:4 |"
-  song = class(bars, [
+  song = sample(bars, [
     "title: Quick Tune",
     "strum: held",
+    "cello pan: C3-G4",
     "lead player Ana: beginner",
     "lead player Raj: beginner",
     "lead pan Raj: C5 D5 E5 F5 G5 A5",
@@ -125,10 +123,11 @@ test "a named lead leaves out what their pan lacks, and the rest is thinned" {
 }
 
 test "a named player's notes move onto their own pan" {
-  song = class("| [C] E5:4 | [F] F5:4 | [G7] D5:4 | [Eb/F] Eb5:2 [Abm/D] Eb5:2 | [C] C5:4 |", [
+  song = sample("| [C] E5:4 | [F] F5:4 | [G7] D5:4 | [Eb/F] Eb5:2 [Abm/D] Eb5:2 | [C] C5:4 |", [
     "title: Small Pans",
     "tempo: 100",
     "strum: held",
+    "cello pan: C3-G4",
     "second pan Kit: C4 D4 F4 F#4 G4 A4",
     "second player Kit: intermediate",
     "cello player Ben: beginner",
@@ -198,10 +197,11 @@ test "a named player's notes move onto their own pan" {
 }
 
 test "a named bass keeps the bass line's rhythm, and may play a slash note" {
-  song = class("| [C] E5:4 | [D7] D5:1/2 [G/B] D5:7/2 | [Am/F#] E5:4 | [C] C5:4 |", [
+  song = sample("| [C] E5:4 | [D7] D5:1/2 [G/B] D5:7/2 | [Am/F#] E5:4 | [C] C5:4 |", [
     "title: Two Basses",
     "tempo: 126",
     "strum: calypso",
+    "cello pan: C3-G4",
     "bass player Lee: 2",
     "bass pan Lee: D2 G2 B2 C3",
     "bass player Jo: advanced",
@@ -256,7 +256,7 @@ test "a named bass keeps the bass line's rhythm, and may play a slash note" {
 }
 
 test "each bass who has a stand-in for a root is reported, even if their own pan has the root" {
-  song = class(
+  song = sample(
     "| [C] C5:4 | [G7] D5:2 [G/F#] D5:2 | [C] C5:4 |",
     band_of("beginner") + [
       "title: Small Bass",
@@ -304,7 +304,7 @@ test "each bass who has a stand-in for a root is reported, even if their own pan
 }
 
 test "a named player makes up for thinning, and plays a chord that the unnamed one sits out" {
-  song = class("| [Csus4] F5:1/2 [C] E5:3 [F] F5:1/2 | ~:4 | [Bm] D5:3 [G7] D5 | [C] C5:4 |", [
+  song = sample("| [Csus4] F5:1/2 [C] E5:3 [F] F5:1/2 | ~:4 | [Bm] D5:3 [G7] D5 | [C] C5:4 |", [
     "title: Slow Friends",
     "tempo: 126",
     "strum: held",
@@ -385,8 +385,8 @@ test "a named player never changes another's recording, even by coming in first"
     "lead player Ana: 4",
   ]
   bars = "| [F#] r [C] G8 |"
-  without_ben = class(bars, others)
-  with_ben = class(bars, ["cello player Ben: 12", "cello pan Ben: F#7"] + others)
+  without_ben = sample(bars, others)
+  with_ben = sample(bars, ["cello player Ben: 12", "cello pan Ben: F#7"] + others)
   for name in ["lead", "lead-Ana", "second", "cello", "cello-Eve", "bass"] {
     expect recording(with_ben, "{name}.wav") == recording(without_ben, "{name}.wav")
   }

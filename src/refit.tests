@@ -1,12 +1,12 @@
 import ./band { Role }
+import ./samples { chord_of, pan_of }
 
 // Names what a player on this pan strikes in place of notes such as "E3+G3", or of a "rest".
 fn refitted(written: Str, name: Str, pan: Str, role: Role = :cello) -> Text {
   pitches = written.split('+').filter_map(pitch.parse)
   given = pitches.last().map(high => Shape.strummed(Grip { low: pitches[0], high }))
-  notes = band.parse_pan(pan) else panic("{pan} isn't a pan")
-  harmony = chord.parse(name) else panic("{name} isn't a chord")
-  own = shape(given, harmony, Player { role, name: "Ben", pan: notes, speed: 4 }) else return "rest"
+  player = Player { role, name: "Ben", pan: pan_of(pan), speed: 4 }
+  own = shape(given, chord_of(name), player) else return "rest"
   expect own == Shape.strummed(own.root)
   own.root.pitches().map(pitch.name).join("+")
 }

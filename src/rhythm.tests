@@ -1,8 +1,7 @@
-import ./chord
+import ./samples { chord_of }
 
 fn hits_of(pattern: Str, start: Int, end: Int, beats: Int = 4, ending: Int = 9999) -> List<Hit> {
-  c_major = chord.parse("C") else panic("C is a chord")
-  Groove { pattern, bar_ticks: beats * 24, ending }.hits(Span { start, end, chord: c_major })
+  Groove { pattern, bar_ticks: beats * 24, ending }.hits(Span { start, end, chord: chord_of("C") })
 }
 
 fn times(hits: [Hit]) -> List<(Int, Int)> { hits.map(hit => (hit.start, hit.end)) }

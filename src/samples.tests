@@ -1,6 +1,7 @@
 // Songs for the tests.
 import ./arrange
 import ./band { Role, Speed }
+import ./chord { Chord }
 import ./pitch { Pitch }
 import ./song { Song }
 import ./studio { Studio }
@@ -18,21 +19,27 @@ const usual_settings: List<Text> = [
 ]
 
 // The text of a song with these bars, for a band of good players on full pans. `settings` add to
-// the usual ones, or replace them.
+// the usual ones, and of two for the same thing, the later replaces the earlier.
 pub fn song_text(bars: Str, settings: [Text] = []) -> Text {
-  overridden(usual_settings, settings).join("\n") + "\n{bars}\n"
+  var lines = copy usual_settings
+  for setting in settings {
+    lines.retain(line => line.cut(':').0 != setting.cut(':').0)
+    lines.push(setting)
+  }
+
+  lines.join("\n") + "\n{bars}\n"
 }
 
 // The settings for a band whose four unnamed players are all of one level.
 pub fn band_of(level: Str) -> List<Text> { Role.all.map(role => "{role.name} player: {level}") }
 
-pub fn overridden(usual: [Text], settings: [Text]) -> List<Text> {
-  usual.filter(line => not settings.any(own => own.cut(':').0 == line.cut(':').0)) + settings
-}
-
 pub fn sample(bars: Str, settings: [Text] = []) -> Song {
   song.parse(song_text(bars, settings)) catch e { panic("{e.message}") }
 }
+
+pub fn pan_of(notes: Str) -> List<Pitch> { band.parse_pan(notes) else panic("{notes} isn't a pan") }
+
+pub fn chord_of(name: Str) -> Chord { chord.parse(name) else panic("{name} isn't a chord") }
 
 pub fn recording(song: Song, file_name: Str) -> List<u8> {
   recorder = Studio(song, arrange.arrange(song), song.tempo)

@@ -18,17 +18,13 @@ const beginners: List<Text> = [
   "bass player: beginner",
 ]
 
-fn for_beginners(bars: Str, settings: [Text] = []) -> Song {
-  sample(bars, samples.overridden(beginners, settings))
-}
-
 // The printed parts, from the second's on.
 fn accompaniment(song: Song) -> Text {
   sheet.write(song, arrange.arrange(song)).split_text("\n\n").list()[2..].join("\n\n")
 }
 
 test "a long chord after a short one is struck late" {
-  song = for_beginners("| [Csus4] F5:1/2 [C] E5:7/2 | [G7] D5:4 | [C] C5:4 |")
+  song = sample("| [Csus4] F5:1/2 [C] E5:7/2 | [G7] D5:4 | [C] C5:4 |", beginners)
   expect accompaniment(song) == """
     SECOND
        1  Csus4 C  C4+G4 on 1 2
@@ -49,9 +45,10 @@ test "a long chord after a short one is struck late" {
 }
 
 test "a late stroke waits for its own player, and stays out if there's no place for it" {
-  song = for_beginners("| [C] E5 [F] F5 [G7] D5:2 | [Am] C5 [C/E] E5:3 | [C] C5:4 |", [
-    "cello player: 3", "bass player: 2",
-  ])
+  song = sample(
+    "| [C] E5 [F] F5 [G7] D5:2 | [Am] C5 [C/E] E5:3 | [C] C5:4 |",
+    beginners + ["cello player: 3", "bass player: 2"],
+  )
   expect accompaniment(song) == """
     SECOND
        1  C F G7  C4+G4 on 1, C4+A4 on 2, D4+G4 on 3
@@ -72,9 +69,10 @@ test "a late stroke waits for its own player, and stays out if there's no place 
 }
 
 test "a waltz's bass strikes a chord late too" {
-  song = for_beginners("| [Gsus4] C5:1/2 [G] B4:2 [C] C5:1/2 | ~:3 | C5:3 |", [
-    "tempo: 144", "beats: 3", "strum: waltz",
-  ])
+  song = sample(
+    "| [Gsus4] C5:1/2 [G] B4:2 [C] C5:1/2 | ~:3 | C5:3 |",
+    beginners + ["tempo: 144", "beats: 3", "strum: waltz"],
+  )
   expect accompaniment(song) == """
     SECOND
        1  Gsus4 G C  C4+G4 on 1, B3+G4 on 2 3
@@ -95,7 +93,7 @@ test "a waltz's bass strikes a chord late too" {
 }
 
 test "a chord that comes in just before the bar line rings on" {
-  song = for_beginners("| [C] E5:7/2 [F] F5:1/2 | ~:4 | [C] C5:4 |")
+  song = sample("| [C] E5:7/2 [F] F5:1/2 | ~:4 | [C] C5:4 |", beginners)
   expect accompaniment(song) == """
     SECOND
        1  C F  C4+G4 on 1, C4+A4 on 4&
@@ -116,7 +114,7 @@ test "a chord that comes in just before the bar line rings on" {
 }
 
 test "a calypso's strokes are tied too, but only to the same notes" {
-  song = for_beginners("| [C] E5:7/2 [F] F5:1/2 | ~:4 | [C] C5:4 |", ["strum: calypso"])
+  song = sample("| [C] E5:7/2 [F] F5:1/2 | ~:4 | [C] C5:4 |", beginners + ["strum: calypso"])
   expect accompaniment(song) == """
     SECOND
        1  C F  C4+G4 on 1& 2& 3&, C4+A4 on 4&
@@ -137,12 +135,10 @@ test "a calypso's strokes are tied too, but only to the same notes" {
 }
 
 test "late and tied notes are rolled like any others of their length" {
-  song = for_beginners("| [Csus4] F5:1/2 [C] E5:7/2 | ~:7/2 [F] F5:1/2 | ~:4 | [C] C5:4 |", [
-    "tempo: 160",
-    "second player: advanced",
-    "cello player: 5",
-    "bass player: 2",
-  ])
+  song = sample(
+    "| [Csus4] F5:1/2 [C] E5:7/2 | ~:7/2 [F] F5:1/2 | ~:4 | [C] C5:4 |",
+    beginners + ["tempo: 160", "second player: advanced", "cello player: 5", "bass player: 2"],
+  )
   expect accompaniment(song) == """
     SECOND
        1  Csus4 C  C4+G4 on 1 1& (roll 7/2)
@@ -166,7 +162,7 @@ test "late and tied notes are rolled like any others of their length" {
 }
 
 test "a passing chord with no place for a late stroke stays out" {
-  song = for_beginners("| [C] E5:7/2 [G7] D5:1/2 | [F] F5:4 | [C] C5:4 |")
+  song = sample("| [C] E5:7/2 [G7] D5:1/2 | [F] F5:4 | [C] C5:4 |", beginners)
   expect accompaniment(song) == """
     SECOND
        1  C G7  C4+E4 on 1
@@ -189,7 +185,7 @@ test "a passing chord with no place for a late stroke stays out" {
 test "several strokes in a row are tied on, but not past the chord's end" {
   // This player needs five beats between strokes, and plays C2 for both C and C7.
   settings: List<Text> = ["beats: 1", "tempo: 300", "bass player: 1"]
-  song = for_beginners("| [C] C5 | ~ | ~ | [C7] ~ | ~ | [F] ~ |", settings)
+  song = sample("| [C] C5 | ~ | ~ | [C7] ~ | ~ | [F] ~ |", beginners + settings)
   expect arrange.arrange(song).bass.notes.map(each => (each.start, each.end))
     == [(0, 72), (120, 144)]
 }

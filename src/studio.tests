@@ -1,6 +1,6 @@
 import ./arrange
 import ./listen { loudest, strength }
-import ./samples { band_of, overridden, recording, sample }
+import ./samples { band_of, recording, sample }
 
 const five_mixes: List<Text> = ["band", "lead", "second", "cello", "bass"]
 
@@ -122,13 +122,13 @@ test "the band has every named player, and a player's own recording has no other
 
 test "the clicks go on until somebody who's in that recording enters" {
   // Only Ben has a note for beat 1, and Ana lacks the melody's note on beat 2.
-  settings = overridden(one_note_pans, [
+  settings = one_note_pans + [
     "beats: 3",
     "cello player Ben: 4",
     "cello pan Ben: F#3",
     "lead player Ana: 4",
     "lead pan Ana: C5",
-  ])
+  ]
   song = sample("| [F#] r A5 r |", settings)
   (mix, entry) = each(("band", 0), ("cello-Ben", 0), ("cello", 1), ("bass", 1), ("lead-Ana", 3))
   beats = recorded(song, mix)[66_150..132_300].chunks(22_050).map(beat => copy beat)

@@ -1,16 +1,13 @@
-import ./band
+import ./samples { chord_of, pan_of }
 
 fn spans_of(names: Str) -> List<Span> {
   var spans = List<Span>()
   for name in names.words() {
-    known = chord.parse(name) else panic("{name} isn't a chord")
-    spans.push(Span { start: spans.size, end: spans.size + 1, chord: known })
+    spans.push(Span { start: spans.size, end: spans.size + 1, chord: chord_of(name) })
   }
 
   spans
 }
-
-fn pan_of(notes: Str) -> List<Pitch> { band.parse_pan(notes) else panic("{notes} isn't a pan") }
 
 fn spell(grip: Grip?) -> Text {
   held = grip else return "rest"
