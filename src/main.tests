@@ -3,7 +3,8 @@ import server/scenarios {
   CommandResult, check_concurrent, main_host, read_file, read_file_bytes, run_command, write_file,
 }
 import ./band { Role }
-import ./samples { band_of, recording, sample, song_text }
+import ./outputs { recording }
+import ./samples { band_of, sample, song_text }
 
 fn with_song(text: Str, scene: fn()) {
   scenarios.run(main, autostart: false, files: [("song", text)], scene)

@@ -1,17 +1,13 @@
 // What named players are given, from the song's text to their printed parts.
-import ./advice
 import ./arrange
 import ./arrangement { Part }
 import ./band { Role, Speed }
+import ./outputs { printed, recording, remarks_on }
 import ./pitch
 import ./rhythm { Style }
-import ./samples { Harmony, band_of, recording, sample }
+import ./samples { Harmony, band_of, sample }
 import ./sheet
 import ./song { Song, Tempo }
-
-fn printed(song: Song) -> Text { sheet.write(song, arrange.arrange(song)) }
-
-fn remarks(song: Song) -> List<Text> { advice.remarks(song, arrange.arrange(song)) }
 
 test "each named player is thinned and rolled for their own speed" {
   song = sample("| [C] E5 G5 [G7] F5 D5 | [C] C5:4 |", [
@@ -62,7 +58,7 @@ test "each named player is thinned and rolled for their own speed" {
        2  C     C2 on 1 (roll 4)
 
     """
-  expect remarks(song) == [
+  expect remarks_on(song) == [
     "second: thinned by 5 strokes to suit the player",
     "cello Zoe: thinned by 4 strokes to suit the player",
     "cello Ben: thinned by 2 strokes to suit the player",
@@ -115,7 +111,7 @@ test "a named lead leaves out what their pan lacks, and the rest is thinned" {
        3  C   C2 on 1 (roll 4)
 
     """
-  expect remarks(song) == [
+  expect remarks_on(song) == [
     "lead Ana: thinned by 6 strokes to suit the player",
     "lead Raj: thinned by 6 strokes to suit the player",
     "lead Raj: leaves out B4, F#5, as the pan lacks the notes",
@@ -189,7 +185,7 @@ test "a named player's notes move onto their own pan" {
        5  C           C2 on 1 (roll 4)
 
     """
-  expect remarks(song) == [
+  expect remarks_on(song) == [
     "second Kit: rests during Abm/D, as the pan lacks the notes",
     "cello Ben: rests during Abm/D, as the pan lacks the notes",
     "cello Eve: rests during Eb/F, Abm/D, as the pan lacks the notes",
@@ -248,7 +244,7 @@ test "a named bass keeps the bass line's rhythm, and may play a slash note" {
        4  C       C3 on 1 (roll 4)
 
     """
-  expect remarks(song) == [
+  expect remarks_on(song) == [
     "bass Lee: thinned by 10 strokes to suit the player",
     "bass Lee: has a stand-in for the root of Am/F#",
     "bass Jo: has a stand-in for the root of G/B",
@@ -297,7 +293,7 @@ test "each bass who has a stand-in for a root is reported, even if their own pan
        3  C        E2 on 1
 
     """
-  expect remarks(song) == [
+  expect remarks_on(song) == [
     "bass: has a stand-in for the root of C, G/F#",
     "bass Al: has a stand-in for the root of C, G/F#",
   ]
@@ -362,7 +358,7 @@ test "a named player makes up for thinning, and plays a chord that the unnamed o
        4  C          C2 on 1 (roll 4)
 
     """
-  expect remarks(song) == [
+  expect remarks_on(song) == [
     "lead: the melody is kept, but is too fast for the player in bar 1; it fits at tempo 120",
     "second Kit: thinned by 3 strokes to suit the player",
     "second Kit: misses C in bar 1, G7 in bar 3, as the player has no time",
@@ -504,7 +500,7 @@ test "whenever a bass has a stand-in for a root, that's their last remark, and n
   lesson: Lesson,
 ) {
   song = lesson.song([0, 1, 2, 3, 4])
-  said = remarks(song)
+  said = remarks_on(song)
 
   // Nobody is thinned at this tempo and speed.
   quick = song.named.map(player => band.Player { ..player, speed: 30 })

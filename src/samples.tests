@@ -1,10 +1,8 @@
-// Songs for the tests.
-import ./arrange
+// Songs, pans and chords for the tests.
 import ./band { Role, Speed }
 import ./chord { Chord }
 import ./pitch { Pitch }
 import ./song { Song }
-import ./studio { Studio }
 
 const usual_settings: List<Text> = [
   "tempo: 120",
@@ -40,15 +38,6 @@ pub fn sample(bars: Str, settings: [Text] = []) -> Song {
 pub fn pan_of(notes: Str) -> List<Pitch> { band.parse_pan(notes) else panic("{notes} isn't a pan") }
 
 pub fn chord_of(name: Str) -> Chord { chord.parse(name) else panic("{name} isn't a chord") }
-
-pub fn recording(song: Song, file_name: Str) -> List<u8> {
-  recorder = Studio(song, arrange.arrange(song), song.tempo)
-  mix = recorder.mixes.first_where(each => each.file_name == file_name)
-    else panic("there's no {file_name}")
-  var file = List<u8>()
-  recorder.record(mix, piece => file.extend(piece))
-  file
-}
 
 // Each chord's notes are spelled out here, apart from the program's own reading of its name.
 pub table Harmony | label: Str | letters: Str | bass: Str {

@@ -1,13 +1,9 @@
 import ./arrange
 import ./band { Role }
+import ./outputs { bar_lines, printed, sections }
 import ./rhythm { Style }
 import ./samples { Harmony, Musician, pan_with_gaps, sample }
 import ./song { Beats, Tempo }
-
-fn lead_lines(bars: Str, player: Str) -> List<Text> {
-  song = sample(bars, ["lead player: {player}"])
-  write(song, arrange.arrange(song)).lines()[4..4 + song.bar_count()].map(line => copy line)
-}
 
 test "counts sixteenths and triplets" {
   expect [0, 6, 12, 18, 24, 32, 40, 51].map(count).join(" ") == "1 1e 1& 1a 2 2+1/3 2+2/3 3+1/8"
@@ -15,43 +11,43 @@ test "counts sixteenths and triplets" {
 
 test "the heading has the song's settings, and no control characters" {
   song = sample("| C5:3 |", ["title: A\u{1b}[2J", "tempo: 90", "beats: 3", "strum: waltz"])
-  lines = write(song, arrange.arrange(song)).lines().map(line => copy line)
+  lines = printed(song).lines().map(line => copy line)
   expect lines[0].starts_with("A") and lines[0].ends_with("[2J") and not lines[0].has(0x1b)
   expect lines[1] == "90 beats a minute, 3 in a bar, waltz strum"
 }
 
 test "shows rolls, rests and notes that are held over a bar line" {
   bars = "| r:4 | [C] C5 C5 E5:2 | [F] ~ [G7] Db5:3/2 r:3/2 |"
-  expect lead_lines(bars, "advanced") == [
+  expect bar_lines(sample(bars, ["lead player: advanced"]), "lead") == [
     "   1  NC    rest",
     "   2  C     C5 on 1 2, E5 on 3 (roll 3)",
     "   3  F G7  keep rolling, C#5 on 2",
   ]
-  expect lead_lines(bars, "beginner")[1..]
+  expect bar_lines(sample(bars, ["lead player: beginner"]), "lead")[1..]
     == ["   2  C     C5 on 1 2, E5 on 3", "   3  F G7  let ring, C#5 on 2"]
 }
 
 test "only a roll shows its length" {
-  expect lead_lines(each("| C5:4 |", "| C5 r:3 |"), "beginner") == ["   1  NC  C5 on 1"]
+  expect bar_lines(sample(each("| C5:4 |", "| C5 r:3 |"), ["lead player: beginner"]), "lead")
+    == ["   1  NC  C5 on 1"]
 }
 
 test "each part says to roll only if its own player can" {
   slow = each(Role.all)
   song = sample("| [C] C5:4 | ~:4 |", ["strum: held", "{slow.name} player: beginner"])
-  printed = write(song, arrange.arrange(song)).split_text("\n\n").list()
+  parts = sections(song)
   for role in Role.all {
-    expect printed[1 + Int(role)].contains("roll") == (role != slow)
+    expect parts[1 + Int(role)].contains("roll") == (role != slow)
   }
 }
 
 test "a page has the title, one part as it's printed, and its notes from low to high" {
   song = sample("| [C] E5 C5 [G7] D5 C5 | [C] C5:4 |", ["title: A\u{1b}[2J", "bass pan: C#2"])
-  parts = arrange.arrange(song)
-  printed = write(song, parts).trim_end().split_text("\n\n").map(text => copy text)
+  texts = sections(song)
   notes = ["C5 D5 E5", "C4 D4 G4", "E3 F3 B3 C4", "none"]
-  expect pages(song, parts) == Role.all.map(role => Page {
+  expect pages(song, arrange.arrange(song)) == Role.all.map(role => Page {
     file_name: "{role.name}.txt",
-    text: "{printed[0]}\n\n{printed[1 + Int(role)]}\n\nNotes: {notes[Int(role)]}\n",
+    text: "{texts[0]}\n\n{texts[1 + Int(role)]}\n\nNotes: {notes[Int(role)]}\n",
   })
 }
 
@@ -164,7 +160,7 @@ test "the lead is told to play the melody as it was written, under its chords" (
 ) {
   draft = draft_of(stretches, 24 * beats)
   song = sample(draft.bars, ["beats: {beats}", "lead player: {speed}"])
-  reading = read_part(write(song, arrange.arrange(song)), 0, "LEAD", 24 * beats)
+  reading = read_part(printed(song), 0, "LEAD", 24 * beats)
   expect reading.told == draft.melody.map(((at, end, names)) => Told {
     at,
     names,

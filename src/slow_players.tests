@@ -2,10 +2,10 @@
 import ./arrange
 import ./band { Role }
 import ./note { Note }
+import ./outputs { accompaniment }
 import ./pace
 import ./rhythm { Style }
 import ./samples { Harmony, pan_with_gaps, sample }
-import ./sheet
 import ./song { Song, Tempo }
 import ./tune { Span }
 
@@ -17,11 +17,6 @@ const beginners: List<Text> = [
   "cello player: beginner",
   "bass player: beginner",
 ]
-
-// The printed parts, from the second's on.
-fn accompaniment(song: Song) -> Text {
-  sheet.write(song, arrange.arrange(song)).split_text("\n\n").list()[2..].join("\n\n")
-}
 
 test "a long chord after a short one is struck late" {
   song = sample("| [Csus4] F5:1/2 [C] E5:7/2 | [G7] D5:4 | [C] C5:4 |", beginners)

@@ -1,24 +1,10 @@
 // How the parts show an [NC] that stops a chord partway through a bar.
-import ./arrange
+import ./outputs { bar_lines, printed }
 import ./samples { band_of, sample }
-import ./sheet
-
-fn printed(bars: Str, settings: [Text]) -> Text {
-  song = sample(bars, settings + ["cello pan: B2-G4"])
-  sheet.write(song, arrange.arrange(song))
-}
-
-// The lines of one player's page that hold their bars.
-fn page_bars(bars: Str, settings: [Text], player: Str) -> List<Text> {
-  song = sample(bars, settings)
-  page = sheet.pages(song, arrange.arrange(song))
-      .first_where(each => each.file_name == "{player}.txt")
-    else panic("{player} has no page")
-  page.text.lines()[4..4 + song.bar_count()].map(line => copy line)
-}
 
 test "beginners who let a chord ring are told when to stop it" {
-  expect printed("| [C] C5 [NC] r:3 |", band_of("beginner") + ["title: Stop", "strum: held"]) == """
+  settings = band_of("beginner") + ["title: Stop", "strum: held", "cello pan: B2-G4"]
+  expect printed(sample("| [C] C5 [NC] r:3 |", settings)) == """
     Stop
     120 beats a minute, 4 in a bar, held strum
 
@@ -44,10 +30,11 @@ test "the band stops and comes in again, while the leads play on" {
     "title: Breaks",
     "tempo: 100",
     "strum: held",
+    "cello pan: B2-G4",
     "lead player Ana: beginner",
     "cello player Ben: beginner",
   ]
-  expect printed(bars, settings) == """
+  expect printed(sample(bars, settings)) == """
     Breaks
     100 beats a minute, 4 in a bar, held strum
 
@@ -98,7 +85,8 @@ test "the band stops and comes in again, while the leads play on" {
 
 test "a player whose strum has already ended isn't told to stop" {
   bars = "| [C] C5:2 [NC] D5 E5 | [F] F5 [NC] r [G7] G5:2 | [C] C5:4 |"
-  expect printed(bars, ["title: Reggae Break", "tempo: 80", "strum: reggae"]) == """
+  song = sample(bars, ["title: Reggae Break", "tempo: 80", "strum: reggae", "cello pan: B2-G4"])
+  expect printed(song) == """
     Reggae Break
     80 beats a minute, 4 in a bar, reggae strum
 
@@ -126,17 +114,15 @@ test "a player whose strum has already ended isn't told to stop" {
 }
 
 test "a roll is stopped too, and each stop in a bar is shown" {
-  expect page_bars("| [C] r:2 [NC] r:1/2 [C] r:5/6 [NC] r:2/3 |", ["strum: held"], "bass")
+  song = sample("| [C] r:2 [NC] r:1/2 [C] r:5/6 [NC] r:2/3 |", ["strum: held"])
+  expect bar_lines(song, "bass")
     == ["   1  C NC C NC  C2 on 1 (roll 2), stop on 3, C2 on 3&, stop on 4+1/3"]
 }
 
 test "a note that's held over a bar line is stopped in the bar where it ends" {
   settings: List<Text> = ["tempo: 126", "strum: held", "bass player Al: beginner"]
-  expect page_bars("| r:7/2 [C] r:1/2 | r [NC] r:3 | r:4 |", settings, "bass-Al")
+  expect bar_lines(sample("| r:7/2 [C] r:1/2 | r [NC] r:3 | r:4 |", settings), "bass-Al")
     == ["   1  C     C2 on 4&", "   2  C NC  let ring, stop on 2", "   3  NC    rest"]
-  expect page_bars(
-    "| r:15/4 [C] r:1/4 | r:2 [NC] r:2 | r:4 |",
-    ["strum: held", "bass player: 5"],
-    "bass",
-  )[1] == "   2  C NC  keep rolling, stop on 3"
+  rolled = sample("| r:15/4 [C] r:1/4 | r:2 [NC] r:2 | r:4 |", ["strum: held", "bass player: 5"])
+  expect bar_lines(rolled, "bass")[1] == "   2  C NC  keep rolling, stop on 3"
 }

@@ -1,6 +1,7 @@
 import ./arrange
 import ./listen { loudest, strength }
-import ./samples { band_of, recording, sample }
+import ./outputs { recording }
+import ./samples { band_of, sample }
 
 const five_mixes: List<Text> = ["band", "lead", "second", "cello", "bass"]
 
@@ -14,13 +15,15 @@ fn recorded(song: Song, name: Str) -> List<F64> {
   )
 }
 
+// Each beat, at 120 beats a minute, has a click and then silence.
+fn are_clicks(samples: [F64]) -> Bool {
+  samples.chunks(22_050).all(beat => loudest(beat[..1000]) > 0.1 and loudest(beat[4000..]) == 0.0)
+}
+
 test "clicks count a bar and the rest before a pickup, and then the tune is on time" {
   samples = recorded(sample("| r A4 |", ["beats: 2"]), each(five_mixes))
   expect samples.size == 2 * 44_100 + 11_025
-  for beat in samples[..66_150].chunks(22_050) {
-    expect loudest(beat[..1000]) > 0.1 and loudest(beat[4000..]) == 0.0
-  }
-
+  expect are_clicks(samples[..66_150])
   expect samples[66_150] == 0.0 and loudest(samples[66_150..66_200]) > 0.05
   expect loudest(samples).is_near(0.9, 0.0001)
 }
@@ -131,12 +134,9 @@ test "the clicks go on until somebody who's in that recording enters" {
   ]
   song = sample("| [F#] r A5 r |", settings)
   (mix, entry) = each(("band", 0), ("cello-Ben", 0), ("cello", 1), ("bass", 1), ("lead-Ana", 3))
-  beats = recorded(song, mix)[66_150..132_300].chunks(22_050).map(beat => copy beat)
-  for beat in beats[..entry] {
-    expect loudest(beat[..1000]) > 0.1 and loudest(beat[4000..]) == 0.0
-  }
-
-  if entry < 3 { expect loudest(beats[entry][4000..]) > 0.1 }
+  bar = recorded(song, mix)[66_150..132_300]
+  expect are_clicks(bar[..entry * 22_050])
+  if entry < 3 { expect loudest(bar[entry * 22_050..][4000..22_050]) > 0.1 }
 }
 
 test "the clicks go on past a song's first bar, and each bar's first is the higher" {
@@ -147,11 +147,6 @@ test "the clicks go on past a song's first bar, and each bar's first is the high
   }
 
   expect loudest(samples[92_200..110_250]) == 0.0 and loudest(samples[110_250..110_300]) > 0.05
-}
-
-// Each beat, at 120 beats a minute, has a click and then silence.
-fn are_clicks(samples: [F64]) -> Bool {
-  samples.chunks(22_050).all(beat => loudest(beat[..1000]) > 0.1 and loudest(beat[4000..]) == 0.0)
 }
 
 test "there are fifteen clicks before a pickup at the end of the third bar" {
