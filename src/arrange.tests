@@ -1,7 +1,8 @@
 import ./band { Role }
+import ./drawn { Harmony, Musician, backing_roles, backing_settings }
 import ./pitch
 import ./rhythm { Style }
-import ./samples { Harmony, Musician, pan_with_gaps, sample }
+import ./samples { sample }
 import ./song { Beats, Tempo }
 
 const two_bars = "| [C] E5 G5 C5:2 | [G7] D5 B4 [C] C5:2 |"
@@ -93,16 +94,9 @@ test "any band can play its parts, and they fit the chords" (
     harmony_at += List.filled(ticks, bar.first) + List.filled(96 - ticks, bar.second)
   }
 
-  roles: [Role; 3] = [:second, :cello, :bass]
-  var settings: List<Text> = ["tempo: {tempo}", "strum: {style.name}"]
-  for at, musician in musicians {
-    settings.push("{roles[at].name} pan: {pan_with_gaps(55 - 10 * at, musician.missing)}")
-    settings.push("{roles[at].name} player: {musician.speed}")
-  }
-
-  song = sample(text, settings)
+  song = sample(text, backing_settings(musicians) + ["tempo: {tempo}", "strum: {style.name}"])
   parts = arrange(song)
-  for at, role in roles {
+  for at, role in backing_roles {
     strokes = parts.part(role).strokes
     for index, stroke in strokes {
       for struck in stroke.grip.pitches() {
@@ -157,11 +151,10 @@ test "a slow player keeps the ending, then new chords, then strong beats" (
 ) {
   (bars, changes) = changing_chords(lengths, 24 * beats)
   groove: List<Text> = ["beats: {beats}", "strum: {style.name}"]
-  roles: [Role; 3] = [:second, :cello, :bass]
   unhurried = arrange(sample(bars, groove + ["tempo: 20"]))
-  players = roles.map(role => "{role.name} player: {speed}")
+  players = backing_roles.map(role => "{role.name} player: {speed}")
   hurried = arrange(sample(bars, groove + players + ["tempo: {tempo}"]))
-  for role in roles {
+  for role in backing_roles {
     expect unhurried.part(role).dropped == 0
     all = starts(unhurried.part(role))
     firsts = changes.filter_map(change => all.filter(at => at >= change).min())

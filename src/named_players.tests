@@ -2,10 +2,11 @@
 import ./arrange
 import ./arrangement { Part }
 import ./band { Role, Speed }
+import ./drawn { Harmony }
 import ./outputs { printed, recording, remarks_on }
 import ./pitch
 import ./rhythm { Style }
-import ./samples { Harmony, band_of, sample }
+import ./samples { band_of, sample }
 import ./sheet
 import ./song { Song, Tempo }
 

@@ -1,7 +1,8 @@
 import ./arrange
 import ./band { Role }
+import ./drawn { Musician, pan_with_gaps }
 import ./rhythm { Style }
-import ./samples { Musician, pan_with_gaps, sample }
+import ./samples { sample }
 import ./song { Song }
 
 test "a beginner's cello keeps its four strokes a bar, where a slow song would have six" {

@@ -1,5 +1,5 @@
 // Songs, pans and chords for the tests.
-import ./band { Role, Speed }
+import ./band { Role }
 import ./chord { Chord }
 import ./pitch { Pitch }
 import ./song { Song }
@@ -38,25 +38,3 @@ pub fn sample(bars: Str, settings: [Text] = []) -> Song {
 pub fn pan_of(notes: Str) -> List<Pitch> { band.parse_pan(notes) else panic("{notes} isn't a pan") }
 
 pub fn chord_of(name: Str) -> Chord { chord.parse(name) else panic("{name} isn't a chord") }
-
-// Each chord's notes are spelled out here, apart from the program's own reading of its name.
-pub table Harmony | label: Str | letters: Str | bass: Str {
-  c               | "C"        | "C E G"      | "C"
-  g7              | "G7"       | "G B D F"    | "G"
-  f_sharp_minor   | "F#m"      | "F# A C#"    | "F#"
-  b_flat_over_c   | "Bb/C"     | "Bb D F C"   | "C"
-  d9              | "D9"       | "D F# A C E" | "D"
-  silence         | "NC"       | ""           | ""
-}
-
-pub data Musician { missing: u16, speed: Speed }
-
-// Leaves out of two octaves every note whose bit is set, apart from the top one.
-pub fn pan_with_gaps(lowest: Pitch, missing: u16) -> Text {
-  var names: List<Text> = [pitch.name(lowest + 24)]
-  for step in 0..24 {
-    if ((Int(missing) >> (step % 16)) & 1) == 0 { names.push(pitch.name(lowest + step)) }
-  }
-
-  names.join(" ")
-}

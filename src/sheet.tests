@@ -1,8 +1,9 @@
 import ./arrange
 import ./band { Role }
+import ./drawn { Harmony, Musician, backing_pans, backing_roles, backing_settings }
 import ./outputs { bar_lines, printed, sections }
 import ./rhythm { Style }
-import ./samples { Harmony, Musician, pan_with_gaps, sample }
+import ./samples { sample }
 import ./song { Beats, Tempo }
 
 test "counts sixteenths and triplets" {
@@ -190,18 +191,14 @@ test "the others are told what their recordings play, which fits the chords, pan
   tempo: Tempo,
   style: Style,
 ) {
-  roles: [Role; 3] = [:second, :cello, :bass]
-  pans = List.filled_by(3, at => pan_with_gaps(55 - 10 * at, musicians[at].missing))
-  var settings: List<Text> = ["beats: {beats}", "tempo: {tempo}", "strum: {style.name}"]
-  for at, role in roles {
-    settings += ["{role.name} pan: {pans[at]}", "{role.name} player: {musicians[at].speed}"]
-  }
-
+  pans = backing_pans(musicians)
+  settings =
+    backing_settings(musicians) + ["beats: {beats}", "tempo: {tempo}", "strum: {style.name}"]
   draft = draft_of(stretches, 24 * beats)
   song = sample(draft.bars, settings)
   parts = arrange.arrange(song)
   sheet = write(song, parts)
-  for at, role in roles {
+  for at, role in backing_roles {
     told = read_part(sheet, Int(role), role.name.upper_ascii(), 24 * beats).told
     expect told == as_played(parts.part(role).strokes)
     for index, each in told {

@@ -1,11 +1,12 @@
 // What slow players are given, from the song's text to their parts.
 import ./arrange
-import ./band { Role }
+import ./band { Speed }
+import ./drawn { Harmony, Musician, backing_roles, backing_settings }
 import ./note { Note }
 import ./outputs { accompaniment }
 import ./pace
 import ./rhythm { Style }
-import ./samples { Harmony, pan_with_gaps, sample }
+import ./samples { sample }
 import ./song { Song, Tempo }
 import ./tune { Span }
 
@@ -211,8 +212,6 @@ data Rehearsal {
   missing: u16,
 }
 
-const backing_roles: [Role; 3] = [:second, :cello, :bass]
-
 // The melody rests, and the last chord fills its bar.
 fn Rehearsal.bars(self) -> Text {
   bar_ticks = 24 * @beats
@@ -231,14 +230,9 @@ fn Rehearsal.bars(self) -> Text {
   bars
 }
 
-fn Rehearsal.song(self, tempo: Tempo, speed: Int) -> Song {
-  var settings: List<Text> = ["beats: {@beats}", "tempo: {tempo}", "strum: {@style.name}"]
-  for at, role in backing_roles {
-    settings.push("{role.name} pan: {pan_with_gaps(55 - 10 * at, @missing)}")
-    settings.push("{role.name} player: {speed}")
-  }
-
-  sample(@bars(), settings)
+fn Rehearsal.song(self, tempo: Tempo, speed: Speed) -> Song {
+  players = backing_settings([Musician { missing: @missing, speed }; 3])
+  sample(@bars(), players + ["beats: {@beats}", "tempo: {tempo}", "strum: {@style.name}"])
 }
 
 fn Rehearsal.has_time(self, at: Int, notes: [Note]) -> Bool {
