@@ -172,7 +172,7 @@ test "a slow player keeps the ending, then new chords, then strong beats" (
       if kept.all(other => (other - at).abs() * 60 * speed >= 24 * tempo) { kept.push(at) }
     }
 
-    // Any others are late strokes, which slow_players.tests checks.
+    // Any others are late strokes, which mend.tests checks.
     expect starts(hurried.part(role)).filter(at => all.has(at)) == kept.sorted()
   }
 }

@@ -1,14 +1,11 @@
-// What slow players are given, from the song's text to their parts.
+// The late strokes and ties that slow players are given, from the song's text to their parts.
 import ./arrange
 import ./band { Speed }
 import ./drawn { Harmony, Musician, backing_roles, backing_settings }
-import ./note { Note }
 import ./outputs { accompaniment }
-import ./pace
 import ./rhythm { Style }
 import ./samples { sample }
 import ./song { Song, Tempo }
-import ./tune { Span }
 
 const beginners: List<Text> = [
   "tempo: 126",
@@ -239,18 +236,18 @@ fn Rehearsal.has_time(self, at: Int, notes: [Note]) -> Bool {
   notes.all(other => (other.start - at).abs() * 60 * @speed >= 24 * @tempo)
 }
 
-fn during(notes: [Note], span: Span) -> List<Note> {
+fn plain_during(notes: [Note], span: Span) -> List<Note> {
   notes.filter(each => span.start <= each.start < span.end)
 }
 
-// A plain model of the rules in NOTES.md, which tries every tick.
+// A plain model of the rules for late strokes and ties, which tries every tick.
 fn Rehearsal.expected(self, full: [Note], spans: [Span]) -> List<Note> {
   stayed = pace.thin(full, pace.min_gap(@tempo, @speed))
   var notes = copy stayed
   for span in spans {
-    first = during(full, span).first() else continue
+    first = plain_during(full, span).first() else continue
     if stayed.has(first) { continue }
-    before = during(stayed, span).first()?.start else span.end
+    before = plain_during(stayed, span).first()?.start else span.end
     for at in first.start + 1..before {
       if at % 12 == 0 and @has_time(at, notes) {
         notes.push(Note { ..first, start: at, end: before })
@@ -261,7 +258,7 @@ fn Rehearsal.expected(self, full: [Note], spans: [Span]) -> List<Note> {
 
   notes.sort_by(each => each.start)
   for span in spans {
-    for dropped in during(full, span).filter(each => not stayed.has(each)) {
+    for dropped in plain_during(full, span).filter(each => not stayed.has(each)) {
       if edit notes.last_where(each => each.start < dropped.start) is some(last)
           and last.start >= span.start
           and last.grip == dropped.grip
@@ -286,7 +283,7 @@ test "a slow player makes up for whatever they have time to, and the rest is rep
     notes = rehearsal.expected(full, song.tune.spans)
     expect hurried.part(role).notes == notes
     expect hurried.part(role).missed == song.tune.spans.filter(
-      span => during(full, span).size > 0 and during(notes, span).size == 0
+      span => plain_during(full, span).size > 0 and plain_during(notes, span).size == 0
     )
   }
 }
