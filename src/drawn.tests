@@ -1,6 +1,9 @@
 // Chords, players and songs for the tests whose inputs are generated.
 import ./band { Role, Speed }
 import ./pitch { Pitch }
+import ./rhythm { Style }
+import ./samples { sample }
+import ./song { Song, Tempo }
 
 // Each chord's notes are spelled out here, apart from the program's own reading of its name.
 pub table Harmony | label: Str | letters: Str | bass: Str {
@@ -39,4 +42,39 @@ pub fn backing_settings(musicians: [Musician; 3]) -> List<Text> {
   }
 
   settings
+}
+
+type Step = Int where 0 <= it < 30
+type Ticks = Int where 1 <= it < 96
+pub data Child { role: Role, pan: [Step; 4], speed: Speed }
+pub data Bar { first: Harmony, second: Harmony, change: Ticks, notes: [Step; 2] }
+
+// A whole class. Their pans are small, so that they often lack notes.
+pub data Lesson {
+  bars: [Bar; 3],
+  tempo: Tempo,
+  style: Style,
+  unnamed_pan: [Step; 3],
+  children: [Child; 5],
+}
+
+fn names_from_c4(steps: [Step]) -> Text { steps.map(step => pitch.name(60 + step)).join(" ") }
+
+// The song, with just the children in these positions.
+pub fn Lesson.song(self, present: [Int]) -> Song {
+  var settings: List<Text> = ["tempo: {@tempo}", "strum: {@style.name}", "lead pan: C4-B6"]
+  for role in ["cello", "bass"] { settings.push("{role} pan: {names_from_c4(@unnamed_pan)}") }
+  for at in present {
+    child = @children[at]
+    settings.push("{child.role.name} player P{at}: {child.speed}")
+    settings.push("{child.role.name} pan P{at}: {names_from_c4(child.pan)}")
+  }
+
+  var bars = ""
+  for bar in @bars {
+    bars.add("| [{bar.first.label}] {pitch.name(60 + bar.notes[0])}:{bar.change}/24 ")
+    bars.add("[{bar.second.label}] {pitch.name(60 + bar.notes[1])}:{96 - bar.change}/24 ")
+  }
+
+  sample(bars, settings)
 }

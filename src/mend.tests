@@ -2,7 +2,7 @@
 import ./arrange
 import ./band { Speed }
 import ./drawn { Harmony, Musician, backing_roles, backing_settings }
-import ./outputs { accompaniment }
+import ./outputs { accompaniment, printed, remarks_on }
 import ./rhythm { Style }
 import ./samples { sample }
 import ./song { Song, Tempo }
@@ -181,6 +181,74 @@ test "several strokes in a row are tied on, but not past the chord's end" {
   song = sample("| [C] C5 | ~ | ~ | [C7] ~ | ~ | [F] ~ |", beginners + settings)
   expect arrange.arrange(song).bass.notes.map(each => (each.start, each.end))
     == [(0, 72), (120, 144)]
+}
+
+test "a named player makes up for thinning, and plays a chord that the unnamed one sits out" {
+  song = sample("| [Csus4] F5:1/2 [C] E5:3 [F] F5:1/2 | ~:4 | [Bm] D5:3 [G7] D5 | [C] C5:4 |", [
+    "title: Slow Friends",
+    "tempo: 126",
+    "strum: held",
+    "lead player: beginner",
+    "cello pan: C3 E3 G3 A3 F3",
+    "cello player Ben: beginner",
+    "cello pan Ben: C3-G4",
+    "lead player Ana: intermediate",
+    "second player Kit: 1",
+  ])
+  expect printed(song) == """
+    Slow Friends
+    126 beats a minute, 4 in a bar, held strum
+
+    LEAD
+       1  Csus4 C F  F5 on 1, E5 on 1&, F5 on 4&
+       2  F          let ring
+       3  Bm G7      D5 on 1 4
+       4  C          C5 on 1
+
+    LEAD Ana
+       1  Csus4 C F  F5 on 1, E5 on 1& (roll 3), F5 on 4& (roll 9/2)
+       2  F          keep rolling
+       3  Bm G7      D5 on 1 (roll 3) 4
+       4  C          C5 on 1 (roll 4)
+
+    SECOND
+       1  Csus4 C F  C4+F4 on 1, C4+E4 on 1& (roll 3), C4+F4 on 4&
+       2  F          C4+F4 on 1 (roll 4)
+       3  Bm G7      B3+D4 on 1 (roll 3), B3+F4 on 4
+       4  C          C4+E4 on 1 (roll 4)
+
+    SECOND Kit
+       1  Csus4 C F  C4+F4 on 1 4&
+       2  F          let ring
+       3  Bm G7      B3+D4 on 1
+       4  C          C4+E4 on 1
+
+    CELLO
+       1  Csus4 C F  C3+G3 on 1 1& (roll 3), C3+A3 on 4&
+       2  F          C3+A3 on 1 (roll 4)
+       3  Bm G7      G3 on 4
+       4  C          E3+G3 on 1 (roll 4)
+
+    CELLO Ben
+       1  Csus4 C F  C3+G3 on 1 2, C3+A3 on 4&
+       2  F          let ring
+       3  Bm G7      D3 on 1, G3 on 4
+       4  C          E3+G3 on 1
+
+    BASS
+       1  Csus4 C F  C2 on 1 1& (roll 3), F2 on 4&
+       2  F          F2 on 1 (roll 4)
+       3  Bm G7      B2 on 1 (roll 3), G2 on 4
+       4  C          C2 on 1 (roll 4)
+
+    """
+  expect remarks_on(song) == [
+    "lead: the melody is kept, but is too fast for the player in bar 1; it fits at tempo 120",
+    "second Kit: thinned by 3 strokes to suit the player",
+    "second Kit: misses C in bar 1, G7 in bar 3, as the player has no time",
+    "cello: rests during Bm, as the pan lacks the notes",
+    "cello Ben: thinned by 1 stroke to suit the player",
+  ]
 }
 
 // The rest of this file draws songs with both passing chords and long ones, on and off the beat.

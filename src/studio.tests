@@ -123,6 +123,29 @@ test "the band has every named player, and a player's own recording has no other
   expect_mix(song, mix, levels)
 }
 
+test "a named player never changes another's recording, even by coming in first" {
+  // Only Ben has a note for the first chord.
+  others: List<Text> = [
+    "tempo: 280",
+    "beats: 2",
+    "strum: held",
+    "lead pan: G8",
+    "second pan: C8",
+    "cello pan: G7",
+    "bass pan: E7",
+    "cello player Eve: 4",
+    "lead player Ana: 4",
+  ]
+  bars = "| [F#] r [C] G8 |"
+  without_ben = sample(bars, others)
+  with_ben = sample(bars, ["cello player Ben: 12", "cello pan Ben: F#7"] + others)
+  for name in ["lead", "lead-Ana", "second", "cello", "cello-Eve", "bass"] {
+    expect recording(with_ben, "{name}.wav") == recording(without_ben, "{name}.wav")
+  }
+
+  expect recording(with_ben, "band.wav") != recording(without_ben, "band.wav")
+}
+
 test "the clicks go on until somebody who's in that recording enters" {
   // Only Ben has a note for beat 1, and Ana lacks the melody's note on beat 2.
   settings = one_note_pans + [
