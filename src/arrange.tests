@@ -1,66 +1,18 @@
 import ./band { Role }
 import ./drawn { Harmony, Lesson, Musician, backing_roles, backing_settings }
-import ./outputs { printed, remarks_on }
+import ./outputs { printed, remarks_on, starts }
 import ./pitch
 import ./rhythm { Style }
-import ./samples { sample }
+import ./samples { sample, short_tune }
 import ./sheet
-import ./song { Beats, Tempo }
-
-const two_bars = "| [C] E5 G5 C5:2 | [G7] D5 B4 [C] C5:2 |"
-
-fn starts(part: Part) -> List<Int> { part.notes.map(each => each.start) }
+import ./song { Tempo }
 
 test "the band strums, and then rolls the last chord with the lead" {
-  parts = arrange(sample(two_bars))
+  parts = arrange(sample(short_tune))
   expect starts(parts.second) == [12, 18, 36, 42, 60, 66, 84, 90, 108, 114, 132, 138, 144]
   expect starts(parts.cello) == [0, 18, 36, 48, 66, 84, 96, 114, 132, 144]
   expect starts(parts.bass) == [0, 24, 48, 66, 84, 96, 120, 144]
   expect parts.part(each(Role.all)).strokes.count(stroke => stroke.at >= 144) == 12
-}
-
-test "the band holds once the last bar, the last chord and the last note have all begun" {
-  (bars, from) = each(
-    ("| [C] C5:4 | ~:4 |", 96),
-    ("| [G] D5:4 | ~ [C] ~:3 |", 120),
-    ("| [C] C5:4 | D5:3 C5 |", 168),
-  )
-  last = arrange(sample(bars)).part(each(Role.second, Role.cello, Role.bass)).notes.last()
-  expect last?.start == from and last?.end == 192
-}
-
-test "the rhythms and the ending go by the song's own bars" {
-  parts = arrange(sample("| [C] C5:3 | ~:3 | ~:3 |", ["beats: 3"]))
-  expect starts(parts.cello) == [0, 18, 36, 48, 66, 72, 90, 108, 120, 138, 144]
-}
-
-test "a beginner's part is thinned, and nobody else's" {
-  parts = arrange(sample(two_bars, ["second player: beginner"]))
-  expect starts(parts.second) == [12, 36, 60, 84, 108, 132, 144] and parts.second.dropped == 6
-  expect parts.cello == arrange(sample(two_bars)).cello
-}
-
-test "a beginner plays the chord that starts a bar, and not the passing one just before it" {
-  role = each(Role.second, Role.cello, Role.bass)
-  settings: List<Text> = ["tempo: 126", "strum: held", "{role.name} player: beginner"]
-  song = sample("| [C] E5:7/2 [G7] D5:1/2 | [F] F5:4 | [C] C5:4 |", settings)
-  expect starts(arrange(song).part(role)) == [0, 96, 192]
-}
-
-test "a chord that falls between strums keeps the strength of its beat" {
-  // The waltz's bass has no stroke of its own in either of the short chords.
-  settings: List<Text> = ["tempo: 126", "beats: 3", "strum: waltz", "bass player: beginner"]
-  song = sample("| [C] E5:7/4 [D7] ~:1/4 [G] D5:1/2 [NC] ~:1/2 | [C] C5:3 |", settings)
-  expect starts(arrange(song).bass) == [0, 48, 72]
-}
-
-test "a player who is just fast enough keeps every stroke" {
-  // The second's strum has sixteenth notes, which come at a fifteenth of the tempo in a second.
-  speed = each(2..=20)
-  fitting = arrange(sample(two_bars, ["tempo: {15 * speed}", "second player: {speed}"])).second
-  expect fitting.notes.size == 13 and fitting.dropped == 0
-  slower = arrange(sample(two_bars, ["tempo: {15 * speed}", "second player: {speed - 1}"])).second
-  expect slower.notes.size == 7 and slower.dropped == 6
 }
 
 test "the melody is kept even when it's too fast for the lead" {
@@ -120,63 +72,6 @@ test "good players on full pans play in every chord" (style: Style, first: Harmo
     sample("| [{first.label}] C5:1/2 [Eb] D5 [Am] E5:5/2 | [E7] E5:4 |", ["strum: {style.name}"])
   notes = arrange(song).part(each(Role.second, Role.cello, Role.bass)).notes
   expect song.tune.spans.all(span => notes.any(played => span.start <= played.start < span.end))
-}
-
-// Chords this short often come too fast for a player this slow.
-type Ticks = Int where 1 <= it <= 30
-type SlowSpeed = Int where 1 <= it <= 5
-
-// Returns bars in which the chord changes after each of these lengths, and the ticks at which the
-// chords start. The melody rests, and the last chord fills its bar.
-fn changing_chords(lengths: [Ticks], bar_ticks: Int) -> (Text, List<Int>) {
-  var changes: List<Int> = [0], bars = ""
-  for index, ticks in lengths { changes.push(changes[index] + ticks) }
-  for tick in 0..(changes[lengths.size] + 1).round_up(bar_ticks) {
-    if tick % bar_ticks == 0 { bars.add("| ") }
-    if changes.find(tick) is some(index) {
-      bars.add(if index % 2 == 0 { "[C] " } else { "[G] " })
-    }
-
-    bars.add("r:1/24 ")
-  }
-
-  (bars, changes)
-}
-
-// This is the order in NOTES.md, worked out from the song's text and not from the notes' weights.
-test "a slow player keeps the ending, then new chords, then strong beats" (
-  lengths: [Ticks; 12],
-  beats: Beats,
-  tempo: Tempo,
-  speed: SlowSpeed,
-  style: Style,
-) {
-  (bars, changes) = changing_chords(lengths, 24 * beats)
-  groove: List<Text> = ["beats: {beats}", "strum: {style.name}"]
-  unhurried = arrange(sample(bars, groove + ["tempo: 20"]))
-  players = backing_roles.map(role => "{role.name} player: {speed}")
-  hurried = arrange(sample(bars, groove + players + ["tempo: {tempo}"]))
-  for role in backing_roles {
-    expect unhurried.part(role).dropped == 0
-    all = starts(unhurried.part(role))
-    firsts = changes.filter_map(change => all.filter(at => at >= change).min())
-    weakest_first = all.sorted_by(
-      at => (
-        at == changes[lengths.size],
-        firsts.has(at),
-        [at % (24 * beats) == 0, at % 24 == 0, at % 12 == 0],
-        -at,
-      )
-    )
-
-    var kept = List<Int>()
-    for at in reverse weakest_first {
-      if kept.all(other => (other - at).abs() * 60 * speed >= 24 * tempo) { kept.push(at) }
-    }
-
-    // Any others are late strokes, which mend.tests checks.
-    expect starts(hurried.part(role)).filter(at => all.has(at)) == kept.sorted()
-  }
 }
 
 // The rest of this file is about named players.

@@ -1,6 +1,9 @@
+import ./arrange
+import ./band { Role }
 import ./bars { BarReader }
+import ./outputs { starts }
 import ./rhythm { Style }
-import ./samples { pan_of }
+import ./samples { pan_of, sample }
 
 // Writes the bass part for these bars, and names its notes.
 fn bass_line(bars: Str, notes: Str) -> Text {
@@ -36,4 +39,19 @@ test "another note of the chord stands in for one that the pan lacks" {
 
 test "the bass rests with no chord, or with none of its notes" {
   expect bass_line("r:2 [F#] r:2 | [C] r [NC] r:3", "C2 D2") == "C2"
+}
+
+test "the band holds once the last bar, the last chord and the last note have all begun" {
+  (bars, from) = each(
+    ("| [C] C5:4 | ~:4 |", 96),
+    ("| [G] D5:4 | ~ [C] ~:3 |", 120),
+    ("| [C] C5:4 | D5:3 C5 |", 168),
+  )
+  last = arrange.arrange(sample(bars)).part(each(Role.second, Role.cello, Role.bass)).notes.last()
+  expect last?.start == from and last?.end == 192
+}
+
+test "the rhythms and the ending go by the song's own bars" {
+  parts = arrange.arrange(sample("| [C] C5:3 | ~:3 | ~:3 |", ["beats: 3"]))
+  expect starts(parts.cello) == [0, 18, 36, 48, 66, 72, 90, 108, 120, 138, 144]
 }

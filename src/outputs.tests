@@ -1,6 +1,7 @@
 // What the program makes of a song, for the tests.
 import ./advice
 import ./arrange
+import ./arrangement { Part }
 import ./sheet
 import ./song { Song }
 import ./studio { Studio }
@@ -35,3 +36,6 @@ pub fn recording(song: Song, file_name: Str) -> List<u8> {
   recorder.record(mix, piece => file.extend(piece))
   file
 }
+
+// The ticks on which a part's notes start.
+pub fn starts(part: Part) -> List<Int> { part.notes.map(each => each.start) }

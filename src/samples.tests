@@ -16,6 +16,8 @@ const usual_settings: List<Text> = [
   "bass player: advanced",
 ]
 
+pub const short_tune = "| [C] E5 G5 C5:2 | [G7] D5 B4 [C] C5:2 |"
+
 // The text of a song with these bars, for a band of good players on full pans. `settings` add to
 // the usual ones, and of two for the same thing, the later replaces the earlier.
 pub fn song_text(bars: Str, settings: [Text] = []) -> Text {
