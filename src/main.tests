@@ -12,6 +12,13 @@ fn with_song(text: Str, scene: fn()) {
 
 const short_song = song_text("| [C] E5:1/2 G5:3/2 | [G7] D5:2 |", ["title: Short", "beats: 2"])
 
+// Short, high notes are the quickest to record.
+const tiny_band: List<Text> = [
+  "tempo: 300", "beats: 1", "lead pan: E8 G8", "second pan: C8", "cello pan: G7", "bass pan: E7",
+]
+
+// What a run prints and saves.
+
 test "prints each part, and saves five different recordings" with scenarios {
   sheet = """
     Short
@@ -45,11 +52,6 @@ test "prints each part, and saves five different recordings" with scenarios {
     )
   })
 }
-
-// Short, high notes are the quickest to record.
-const tiny_band: List<Text> = [
-  "tempo: 300", "beats: 1", "lead pan: E8 G8", "second pan: C8", "cello pan: G7", "bass pan: E7",
-]
 
 test "each file has the mix that it's named for" with scenarios {
   settings = tiny_band + ["cello player Ben: 1", "cello pan Ben: C8"]
@@ -94,31 +96,6 @@ test "saves a page for each player" with scenarios {
   })
 }
 
-test "a full disk leaves the old pages whole" with scenarios {
-  // This title makes one page longer than all five recordings.
-  settings = tiny_band + ["title: {"long".repeat(100_000)}"]
-  with_song(song_text("| [C] G8 |", settings), () => {
-    for role in Role.all { write_file("out/{role.name}.txt", "the old page") }
-    main_host().edit_disk(disk => { disk.free_bytes = 400_000 })
-    result = run_command("song out")
-    expect result.exit_code == 3 and result.stdout == ""
-    expect result.stderr.starts_with("steelband: the pages are incomplete: ")
-    for role in Role.all { expect read_file("out/{role.name}.txt") == "the old page" }
-  })
-}
-
-test "a full disk leaves the old recordings whole" with scenarios {
-  with_song(song_text("| [C] G8 |", tiny_band), () => {
-    names = ["band", "lead", "second", "cello", "bass"]
-    for name in names { write_file("out/{name}.wav", "the old {name}") }
-    main_host().edit_disk(disk => { disk.free_bytes = 20_000 })
-    result = run_command("song out")
-    expect result.exit_code == 3 and result.stdout == ""
-    expect result.stderr.starts_with("steelband: the recordings are incomplete: ")
-    for name in names { expect read_file("out/{name}.wav") == "the old {name}" }
-  })
-}
-
 test "advice goes to standard error, and isn't a failure" with scenarios {
   with_song(song_text("| [D] D5:4 |", ["cello pan: C3"]), () => {
     result = run_command("song out")
@@ -142,57 +119,7 @@ test "a missed chord is reported after its player's thinning, and isn't a failur
   })
 }
 
-test "a song with a mistake is refused" with scenarios {
-  (text, message) = each(
-    (song_text("| C5:3 |"), "song:10: the beats in bar 1 add up to 3, not 4"),
-    (song_text(""), "song: it has no bars"),
-    (
-      song_text("| [C] C5:4 |", ["lead player Ana: beginner", "bass player ana: beginner"]),
-      "song:11: there's already a player named Ana, on line 10",
-    ),
-    (
-      song_text("| [C] C5:4 |", ["cello player Ben: beginner", "second pan Ben: C4-C5"]),
-      "song:11: this pan needs a line \"second player Ben:\"",
-    ),
-    (song_text("| B3 C5 F6 B3 |"), "song: the melody needs B3, F6, which the lead pan lacks"),
-    (
-      song_text("| r:16 ".repeat(1014), ["tempo: 20", "beats: 16"]),
-      "song: it's too long for a WAV file, which holds 13.5 hours",
-    ),
-  )
-  with_song(text, () => {
-    expect run_command("song out")
-      == CommandResult { exit_code: 1, stderr: "steelband: {message}\n" }
-    expect read_file_bytes("out/band.wav") is none and read_file("out/lead.txt") is none
-  })
-}
-
-test "a missing song, and help" with scenarios {
-  with_song("", () => {
-    expect run_command("x out")
-      == CommandResult { exit_code: 2, stderr: "steelband: \"x\": no such file or folder\n" }
-    expect run_command("--help").stdout.contains("usage")
-    expect run_command("--help").stdout.contains("--practice-tempo BPM")
-  })
-}
-
-test "a wrong command is refused" with scenarios {
-  with_song(short_song, () => {
-    result = run_command(each("", "song", "song out extra", "song out --loud"))
-    expect result.exit_code == 2 and result.stdout == "" and read_file_bytes("out/band.wav") is none
-  })
-}
-
-test "a recording or a page never replaces the song" with scenarios {
-  name = each("bass.wav", "bass.txt", "cello-Ben.wav", "cello-Ben.txt")
-  text = short_song + "cello player Ben: beginner\n"
-  with_song("", () => {
-    write_file("out/{name}", text)
-    expect run_command("out/{name} out")
-      == CommandResult { exit_code: 2, stderr: "steelband: {name} would overwrite the song\n" }
-    expect read_file("out/{name}") == text and read_file_bytes("out/band.wav") is none
-  })
-}
+// The folder, and the files that are already in it.
 
 test "a folder that ends in /. is made, and gets the files" with scenarios {
   settings = band_of("beginner") + ["title: Dot", "strum: held", "cello pan: B2-G4"]
@@ -245,6 +172,42 @@ test "a folder that can't be made is reported" with scenarios {
   })
 }
 
+test "a recording or a page never replaces the song" with scenarios {
+  name = each("bass.wav", "bass.txt", "cello-Ben.wav", "cello-Ben.txt")
+  text = short_song + "cello player Ben: beginner\n"
+  with_song("", () => {
+    write_file("out/{name}", text)
+    expect run_command("out/{name} out")
+      == CommandResult { exit_code: 2, stderr: "steelband: {name} would overwrite the song\n" }
+    expect read_file("out/{name}") == text and read_file_bytes("out/band.wav") is none
+  })
+}
+
+test "a full disk leaves the old recordings whole" with scenarios {
+  with_song(song_text("| [C] G8 |", tiny_band), () => {
+    names = ["band", "lead", "second", "cello", "bass"]
+    for name in names { write_file("out/{name}.wav", "the old {name}") }
+    main_host().edit_disk(disk => { disk.free_bytes = 20_000 })
+    result = run_command("song out")
+    expect result.exit_code == 3 and result.stdout == ""
+    expect result.stderr.starts_with("steelband: the recordings are incomplete: ")
+    for name in names { expect read_file("out/{name}.wav") == "the old {name}" }
+  })
+}
+
+test "a full disk leaves the old pages whole" with scenarios {
+  // This title makes one page longer than all five recordings.
+  settings = tiny_band + ["title: {"long".repeat(100_000)}"]
+  with_song(song_text("| [C] G8 |", settings), () => {
+    for role in Role.all { write_file("out/{role.name}.txt", "the old page") }
+    main_host().edit_disk(disk => { disk.free_bytes = 400_000 })
+    result = run_command("song out")
+    expect result.exit_code == 3 and result.stdout == ""
+    expect result.stderr.starts_with("steelband: the pages are incomplete: ")
+    for role in Role.all { expect read_file("out/{role.name}.txt") == "the old page" }
+  })
+}
+
 test "two runs into one folder act as if one ran after the other" with scenarios {
   set_time_limit(120s)
   brief: List<Text> = ["tempo: 300", "beats: 1"]
@@ -253,6 +216,51 @@ test "two runs into one folder act as if one ran after the other" with scenarios
     check_concurrent("song out", "other out")
   })
 }
+
+// Songs and commands that are refused.
+
+test "a song with a mistake is refused" with scenarios {
+  (text, message) = each(
+    (song_text("| C5:3 |"), "song:10: the beats in bar 1 add up to 3, not 4"),
+    (song_text(""), "song: it has no bars"),
+    (
+      song_text("| [C] C5:4 |", ["lead player Ana: beginner", "bass player ana: beginner"]),
+      "song:11: there's already a player named Ana, on line 10",
+    ),
+    (
+      song_text("| [C] C5:4 |", ["cello player Ben: beginner", "second pan Ben: C4-C5"]),
+      "song:11: this pan needs a line \"second player Ben:\"",
+    ),
+    (song_text("| B3 C5 F6 B3 |"), "song: the melody needs B3, F6, which the lead pan lacks"),
+    (
+      song_text("| r:16 ".repeat(1014), ["tempo: 20", "beats: 16"]),
+      "song: it's too long for a WAV file, which holds 13.5 hours",
+    ),
+  )
+  with_song(text, () => {
+    expect run_command("song out")
+      == CommandResult { exit_code: 1, stderr: "steelband: {message}\n" }
+    expect read_file_bytes("out/band.wav") is none and read_file("out/lead.txt") is none
+  })
+}
+
+test "a missing song, and help" with scenarios {
+  with_song("", () => {
+    expect run_command("x out")
+      == CommandResult { exit_code: 2, stderr: "steelband: \"x\": no such file or folder\n" }
+    expect run_command("--help").stdout.contains("usage")
+    expect run_command("--help").stdout.contains("--practice-tempo BPM")
+  })
+}
+
+test "a wrong command is refused" with scenarios {
+  with_song(short_song, () => {
+    result = run_command(each("", "song", "song out extra", "song out --loud"))
+    expect result.exit_code == 2 and result.stdout == "" and read_file_bytes("out/band.wav") is none
+  })
+}
+
+// Practice tempos that are recorded.
 
 // Nobody is thinned in this song, so it has the same parts at any tempo.
 const rolled_bars = "| r [C] G8 | E8:2 |"
@@ -276,63 +284,6 @@ test "the clicks, notes and rolls are those of a song written at the practice te
     for name in ["band", "lead", "second", "cello", "cello-Ben", "bass"] {
       expect read_file_bytes("out/{name}.wav") == recording(written, "{name}.wav")
     }
-  })
-}
-
-test "a practice tempo that can't be used is refused" with scenarios {
-  (value, reason) = each(
-    ("19", "must be 20 to 300"),
-    ("301", "must be 20 to 300"),
-    ("80.5", "has to be an integer"),
-    ("slow", "has to be an integer"),
-    ("", "needs a value after it: BPM"),
-  )
-  with_song(short_song, () => {
-    expect run_command("song out --practice-tempo {value}") == CommandResult {
-      exit_code: 2,
-      stderr: "steelband: --practice-tempo {reason} (see --help)\n",
-    }
-
-    expect read_file_bytes("out/band.wav") is none and read_file("out/lead.txt") is none
-  })
-}
-
-test "the limit on a recording's length goes by the practice tempo" with scenarios {
-  // It's 13.5 hours at 20, and would just fit at 21.
-  bars = "| r:16 ".repeat(1014)
-  with_song(song_text(bars, ["tempo: 300", "beats: 16"]), () => {
-    expect run_command("song out --practice-tempo 20") == CommandResult {
-      exit_code: 1,
-      stderr: "steelband: song: it's too long for a WAV file, which holds 13.5 hours\n",
-    }
-
-    expect read_file_bytes("out/band.wav") is none and read_file("out/lead.txt") is none
-
-    // This run gets as far as the folder, which stops it from recording all those hours.
-    write_file("slow", song_text(bars, ["tempo: 20", "beats: 16"]))
-    write_file("taken", "")
-    result = run_command("slow taken --practice-tempo 21")
-    expect result.exit_code == 3
-    expect result.stderr.starts_with("steelband: the recordings are incomplete: ")
-  })
-}
-
-test "a practice tempo that's too fast for a player is refused" with scenarios {
-  // The second's limit is 240, and Ben's and Eve's are 180.
-  settings: List<Text> = [
-    "tempo: 132",
-    "second player: 16",
-    "cello player Ben: 4",
-    "cello player Eve: 4",
-  ]
-  with_song(song_text("| [G] G4:4 | G4:4 |", settings), () => {
-    expect run_command("song out --practice-tempo 300") == CommandResult {
-      exit_code: 2,
-      stderr: "steelband: --practice-tempo 300 is too fast for cello Ben, "
-        + "who can play their part at up to 180\n",
-    }
-
-    expect read_file_bytes("out/band.wav") is none and read_file("out/lead.txt") is none
   })
 }
 
@@ -394,5 +345,64 @@ test "whenever a recording is too fast for the unnamed lead, the leader is told"
     }
 
     expect result.stderr == remarks + "steelband: recorded at {tempo} beats a minute\n"
+  })
+}
+
+// Practice tempos that are refused.
+
+test "a practice tempo that can't be used is refused" with scenarios {
+  (value, reason) = each(
+    ("19", "must be 20 to 300"),
+    ("301", "must be 20 to 300"),
+    ("80.5", "has to be an integer"),
+    ("slow", "has to be an integer"),
+    ("", "needs a value after it: BPM"),
+  )
+  with_song(short_song, () => {
+    expect run_command("song out --practice-tempo {value}") == CommandResult {
+      exit_code: 2,
+      stderr: "steelband: --practice-tempo {reason} (see --help)\n",
+    }
+
+    expect read_file_bytes("out/band.wav") is none and read_file("out/lead.txt") is none
+  })
+}
+
+test "a practice tempo that's too fast for a player is refused" with scenarios {
+  // The second's limit is 240, and Ben's and Eve's are 180.
+  settings: List<Text> = [
+    "tempo: 132",
+    "second player: 16",
+    "cello player Ben: 4",
+    "cello player Eve: 4",
+  ]
+  with_song(song_text("| [G] G4:4 | G4:4 |", settings), () => {
+    expect run_command("song out --practice-tempo 300") == CommandResult {
+      exit_code: 2,
+      stderr: "steelband: --practice-tempo 300 is too fast for cello Ben, "
+        + "who can play their part at up to 180\n",
+    }
+
+    expect read_file_bytes("out/band.wav") is none and read_file("out/lead.txt") is none
+  })
+}
+
+test "the limit on a recording's length goes by the practice tempo" with scenarios {
+  // It's 13.5 hours at 20, and would just fit at 21.
+  bars = "| r:16 ".repeat(1014)
+  with_song(song_text(bars, ["tempo: 300", "beats: 16"]), () => {
+    expect run_command("song out --practice-tempo 20") == CommandResult {
+      exit_code: 1,
+      stderr: "steelband: song: it's too long for a WAV file, which holds 13.5 hours\n",
+    }
+
+    expect read_file_bytes("out/band.wav") is none and read_file("out/lead.txt") is none
+
+    // This run gets as far as the folder, which stops it from recording all those hours.
+    write_file("slow", song_text(bars, ["tempo: 20", "beats: 16"]))
+    write_file("taken", "")
+    result = run_command("slow taken --practice-tempo 21")
+    expect result.exit_code == 3
+    expect result.stderr.starts_with("steelband: the recordings are incomplete: ")
   })
 }
