@@ -222,6 +222,10 @@ test "two runs into one folder act as if one ran after the other" with scenarios
 test "a song with a mistake is refused" with scenarios {
   (text, message) = each(
     (song_text("| C5:3 |"), "song:10: the beats in bar 1 add up to 3, not 4"),
+    (
+      song_text("| [C] C5:4 |\n| [G7] D5:3 B4:1/2 |"),
+      "song:11: the beats in bar 2 add up to 7/2, not 4",
+    ),
     (song_text(""), "song: it has no bars"),
     (
       song_text("| [C] C5:4 |", ["lead player Ana: beginner", "bass player ana: beginner"]),
@@ -232,6 +236,7 @@ test "a song with a mistake is refused" with scenarios {
       "song:11: this pan needs a line \"second player Ben:\"",
     ),
     (song_text("| B3 C5 F6 B3 |"), "song: the melody needs B3, F6, which the lead pan lacks"),
+    (song_text("| [C] F6 B3 C5 B3 |"), "song: the melody needs B3, F6, which the lead pan lacks"),
     (
       song_text("| r:16 ".repeat(1014), ["tempo: 20", "beats: 16"]),
       "song: it's too long for a WAV file, which holds 13.5 hours",
@@ -324,6 +329,41 @@ test "a practice tempo that outruns the unnamed lead is recorded, with a remark"
   })
 }
 
+test "a lead who is too slow for any tempo gets both remarks" with scenarios {
+  settings: List<Text> = ["title: Too Quick", "strum: held", "lead player: 1", "cello pan: B2-G4"]
+  sheet = """
+    Too Quick
+    120 beats a minute, 4 in a bar, held strum
+
+    LEAD
+       1  C  C5 on 1, D5 on 1e, E5 on 1&
+       2  C  G5 on 1, E5 on 2, C5 on 3
+
+    SECOND
+       1  C  C4+G4 on 1 (roll 4)
+       2  C  C4+G4 on 1 (roll 2) 3 (roll 2)
+
+    CELLO
+       1  C  E3+G3 on 1 (roll 4)
+       2  C  E3+G3 on 1 (roll 2) 3 (roll 2)
+
+    BASS
+       1  C  C2 on 1 (roll 4)
+       2  C  C2 on 1 (roll 2) 3 (roll 2)
+
+    """
+  remarks = """
+    steelband: lead: the melody is kept, but is too fast for the player in bars 1, 2; it needs a faster player
+    steelband: lead: at 140, the melody is too fast for the player in bars 1, 2; it needs a faster player
+    steelband: recorded at 140 beats a minute
+
+    """
+  with_song(song_text("| [C] C5:1/4 D5:1/4 E5:7/2 | G5 E5 C5:2 |", settings), () => {
+    expect run_command("song out --practice-tempo 140")
+      == CommandResult { stdout: sheet, stderr: remarks }
+  })
+}
+
 test "whenever a recording is too fast for the unnamed lead, the leader is told" with scenarios {
   // Either player can just manage their melody at 240. The two tempos come in every order with it.
   (bars, speed) = each(("| E8:1/2 G8:1/2 |", 8), ("| E8:2/3 G8:1/3 |", 6))
@@ -370,6 +410,7 @@ test "a practice tempo that can't be used is refused" with scenarios {
 
 test "a practice tempo that's too fast for a player is refused" with scenarios {
   // The second's limit is 240, and Ben's and Eve's are 180.
+  tempo = each(181, 300)
   settings: List<Text> = [
     "tempo: 132",
     "second player: 16",
@@ -377,9 +418,9 @@ test "a practice tempo that's too fast for a player is refused" with scenarios {
     "cello player Eve: 4",
   ]
   with_song(song_text("| [G] G4:4 | G4:4 |", settings), () => {
-    expect run_command("song out --practice-tempo 300") == CommandResult {
+    expect run_command("song out --practice-tempo {tempo}") == CommandResult {
       exit_code: 2,
-      stderr: "steelband: --practice-tempo 300 is too fast for cello Ben, "
+      stderr: "steelband: --practice-tempo {tempo} is too fast for cello Ben, "
         + "who can play their part at up to 180\n",
     }
 

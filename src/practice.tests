@@ -41,6 +41,21 @@ test "a tempo is refused once it's too fast for an accompanying or named player"
   panic("121 wasn't refused")
 }
 
+test "of players with the same limit, an unnamed one is named, or else the first in the song" {
+  (lines, who) = each(
+    (["lead player Ana: 2", "bass player: 2"], "bass"),
+    (["bass player Ben: 2", "lead player Ana: 2"], "bass Ben"),
+  )
+  settings: List<Text> = ["tempo: 60", "strum: held", lines[0], lines[1]]
+  parts = arrange.arrange(sample("| [C] C5 [G] D5 [C] E5:2 |", settings))
+  _ = at_tempo(parts, 121) catch TooFast { player, .. } {
+    expect player.label(" ") == who
+    return
+  }
+
+  panic("121 wasn't refused")
+}
+
 test "the unnamed lead's melody is played at any tempo" {
   parts = arrange.arrange(sample("| C5:1/4 D5:1/4 E5:7/2 |", ["tempo: 20", "lead player: 2"]))
   expect at_tempo(parts, 300).lead.strokes.map(stroke => stroke.at) == [0, 6, 12]

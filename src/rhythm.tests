@@ -1,4 +1,5 @@
-import ./samples { chord_of }
+import ./outputs { printed }
+import ./samples { chord_of, sample }
 
 fn hits_of(pattern: Str, start: Int, end: Int, beats: Int = 4, ending: Int = 9999) -> List<Hit> {
   Groove { pattern, bar_ticks: beats * 24, ending }.hits(Span { start, end, chord: chord_of("C") })
@@ -47,6 +48,49 @@ test "a chord that falls between strums is still played" {
 test "with one beat in a bar, a strum that starts on beat 2 strikes each chord once" {
   pattern = each(Style.reggae.second, Style.waltz.second, Style.waltz.cello)
   expect times(hits_of(pattern, 24, 120, beats: 1)) == [(24, 48)]
+}
+
+test "a reggae with one beat in a bar has just each pattern's first beat" {
+  song = sample("| [C] E5 | G5 | [G7] F5 | D5 | [C] C5 |", [
+    "title: One in a Bar",
+    "tempo: 100",
+    "beats: 1",
+    "strum: reggae",
+    "cello pan: B2-G4",
+  ])
+  expect printed(song) == """
+    One in a Bar
+    100 beats a minute, 1 in a bar, reggae strum
+
+    LEAD
+       1  C   E5 on 1
+       2  C   G5 on 1
+       3  G7  F5 on 1
+       4  G7  D5 on 1
+       5  C   C5 on 1
+
+    SECOND
+       1  C   C4+E4 on 1
+       2  C   rest
+       3  G7  B3+F4 on 1
+       4  G7  rest
+       5  C   C4+E4 on 1
+
+    CELLO
+       1  C   E3+G3 on 1&
+       2  C   E3+G3 on 1&
+       3  G7  D3+G3 on 1&
+       4  G7  D3+G3 on 1&
+       5  C   E3+G3 on 1
+
+    BASS
+       1  C   C2 on 1 1a
+       2  C   C2 on 1 1a
+       3  G7  G2 on 1 1a
+       4  G7  G2 on 1 1a
+       5  C   C2 on 1
+
+    """
 }
 
 test "the last chord is held, even from between two steps" {

@@ -1,9 +1,9 @@
 import ./arrange
 import ./band { Role }
 import ./drawn { Harmony, Musician, backing_pans, backing_roles, backing_settings }
-import ./outputs { bar_lines, printed, sections }
+import ./outputs { bar_lines, printed, remarks_on, sections }
 import ./rhythm { Style }
-import ./samples { band_of, sample }
+import ./samples { band_of, sample, song_text }
 import ./song { Beats, Tempo }
 
 test "counts sixteenths and triplets" {
@@ -40,6 +40,37 @@ test "each part says to roll only if its own player can" {
   for role in Role.all {
     expect parts[1 + Int(role)].contains("roll") == (role != slow)
   }
+}
+
+test "chords are printed as the song spells them, and notes as a pan labels them" {
+  // A setting applies to the whole song, even from between two lines of bars.
+  bars = """
+    | [Bbmaj] A#4:1/3 C5:1/3 D5:1/3 F5:2 [F+] Db5:2 ||
+    tempo: 90
+    | [EbM7] D#5:1/8 D5:7/8 [Fsus] C5:2 [Gmin7] Bb4:2
+    """
+  text = song_text(bars, ["beats: 5", "strum: held", "cello pan: B2-G4"])
+  expect printed(song.parse(text.replace("tempo: 120", "# Five in a bar, with no title."))) == """
+    Untitled
+    90 beats a minute, 5 in a bar, held strum
+
+    LEAD
+       1  Bbmaj F+         Bb4 on 1, C5 on 1+1/3, D5 on 1+2/3, F5 on 2 (roll 2), C#5 on 4 (roll 2)
+       2  EbM7 Fsus Gmin7  Eb5 on 1, D5 on 1+1/8, C5 on 2 (roll 2), Bb4 on 4 (roll 2)
+
+    SECOND
+       1  Bbmaj F+         D4+F4 on 1 (roll 3), C#4+F4 on 4 (roll 2)
+       2  EbM7 Fsus Gmin7  D4+G4 on 1, C4+F4 on 2 (roll 2), D4+G4 on 4 (roll 2)
+
+    CELLO
+       1  Bbmaj F+         F3+Bb3 on 1 (roll 3), F3+A3 on 4 (roll 2)
+       2  EbM7 Fsus Gmin7  Eb3+Bb3 on 1, F3+Bb3 on 2 (roll 2) 4 (roll 2)
+
+    BASS
+       1  Bbmaj F+         Bb2 on 1 (roll 3), F2 on 4 (roll 2)
+       2  EbM7 Fsus Gmin7  Eb2 on 1, F2 on 2 (roll 2), G2 on 4 (roll 2)
+
+    """
 }
 
 test "a page has the title, one part as it's printed, and its notes from low to high" {
@@ -177,6 +208,42 @@ test "a note that's held over a bar line is stopped in the bar where it ends" {
     == ["   1  C     C2 on 4&", "   2  C NC  let ring, stop on 2", "   3  NC    rest"]
   rolled = sample("| r:15/4 [C] r:1/4 | r:2 [NC] r:2 | r:4 |", ["strum: held", "bass player: 5"])
   expect bar_lines(rolled, "bass")[1] == "   2  C NC  keep rolling, stop on 3"
+}
+
+test "a beginner whose stroke is tied over the bar line is stopped with the others" {
+  song = sample("| r:7/2 [C] C5:1/2 | ~ [NC] r:3 | [F] F5:4 |", [
+    "title: Pushed Stop",
+    "tempo: 126",
+    "strum: held",
+    "cello pan: B2-G4",
+    "bass player: beginner",
+  ])
+  expect printed(song) == """
+    Pushed Stop
+    126 beats a minute, 4 in a bar, held strum
+
+    LEAD
+       1  C     C5 on 4&
+       2  C NC  let ring
+       3  F     F5 on 1 (roll 4)
+
+    SECOND
+       1  C     C4+G4 on 4&
+       2  C NC  C4+G4 on 1, stop on 2
+       3  F     C4+A4 on 1 (roll 4)
+
+    CELLO
+       1  C     E3+C4 on 4&
+       2  C NC  E3+C4 on 1, stop on 2
+       3  F     F3+C4 on 1 (roll 4)
+
+    BASS
+       1  C     C2 on 4&
+       2  C NC  let ring, stop on 2
+       3  F     F2 on 1
+
+    """
+  expect remarks_on(song) == ["bass: thinned by 1 stroke to suit the player"]
 }
 
 // The rest of this file writes songs as a leader would, and reads the parts as a player would.

@@ -1,4 +1,5 @@
-import ./samples { chord_of, pan_of }
+import ./outputs { printed }
+import ./samples { chord_of, pan_of, sample }
 
 fn spans_of(names: Str) -> List<Span> {
   var spans = List<Span>()
@@ -42,6 +43,37 @@ test "four sticks on a thirteenth chord take its ninth before its root" {
 
 test "a pan with none of a chord's notes rests, and the other fills in" {
   expect voice("F#", second: "F#4-F5", cello: "C3 E3 G3") == ["rest F#4+Bb4"]
+}
+
+test "small pans share out ninths, thirteenths and sevenths" {
+  song = sample("| [Dm9] E5:2 [G13] E5:2 | [Cmaj7] B4:4 |", [
+    "title: Rich Chords",
+    "tempo: 96",
+    "strum: held",
+    "second pan: C4 D4 E4 F4 G4 A4",
+    "cello pan: D3 F3 G3 A3 B3 C4",
+  ])
+  expect printed(song) == """
+    Rich Chords
+    96 beats a minute, 4 in a bar, held strum
+
+    LEAD
+       1  Dm9 G13  E5 on 1 (roll 2) 3 (roll 2)
+       2  Cmaj7    B4 on 1 (roll 4)
+
+    SECOND
+       1  Dm9 G13  C4+E4 on 1 (roll 2), E4+A4 on 3 (roll 2)
+       2  Cmaj7    C4+E4 on 1 (roll 4)
+
+    CELLO
+       1  Dm9 G13  D3+F3 on 1 (roll 2), F3+B3 on 3 (roll 2)
+       2  Cmaj7    G3+B3 on 1 (roll 4)
+
+    BASS
+       1  Dm9 G13  D2 on 1 (roll 2), G2 on 3 (roll 2)
+       2  Cmaj7    C2 on 1 (roll 4)
+
+    """
 }
 
 table Name | text: Str {
