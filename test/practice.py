@@ -1,6 +1,7 @@
 #!/usr/bin/env python3
 # Records songs at a practice tempo, and compares each run with one that has no option.
-import filecmp, os, subprocess, wave
+import filecmp, os, wave
+from common import run, write
 
 CALYPSO = """\
 title: Class Calypso
@@ -168,26 +169,21 @@ BASS
 """
 
 
-def run(*args):
-    return subprocess.run([os.environ["PROGRAM"], *args], check=True, capture_output=True, text=True)
-
-
 def check(song, parts, own_tempo, tempo, beats, is_option_first=False):
     """`beats` has those of the count-in and of the music, which are each a whole number of samples."""
-    with open("tune.song", "w") as file:
-        file.write(song)
-    own, slow = f"own-{own_tempo}", f"{own_tempo}-at-{tempo}"
-    operands, option = ["tune.song", slow], ["--practice-tempo", str(tempo)]
-    plain = run("tune.song", own)
+    write("tune.song", song)
+    own_folder, practice_folder = f"own-{own_tempo}", f"{own_tempo}-at-{tempo}"
+    operands, option = ["tune.song", practice_folder], ["--practice-tempo", str(tempo)]
+    plain = run("tune.song", own_folder)
     practice = run(*(option + operands if is_option_first else operands + option))
     assert practice.stdout == plain.stdout == parts
     assert practice.stderr == plain.stderr + f"steelband: recorded at {tempo} beats a minute\n"
-    assert sorted(os.listdir(slow)) == sorted(os.listdir(own))
-    for name in os.listdir(own):
-        is_same = filecmp.cmp(f"{own}/{name}", f"{slow}/{name}", shallow=False)
+    assert sorted(os.listdir(practice_folder)) == sorted(os.listdir(own_folder))
+    for name in os.listdir(own_folder):
+        is_same = filecmp.cmp(f"{own_folder}/{name}", f"{practice_folder}/{name}", shallow=False)
         assert is_same == (name.endswith(".txt") or tempo == own_tempo), name
         if name.endswith(".wav"):
-            with wave.open(f"{slow}/{name}") as file:
+            with wave.open(f"{practice_folder}/{name}") as file:
                 assert file.getnframes() == sum(count * 60 * 44100 // tempo for count in beats) + 11025, name
     return practice.stderr
 
