@@ -133,8 +133,8 @@ unnamed lead who couldn't, the recordings are made, and there's one more remark 
 
 ## What's proved
 These hold for every song, once it has been read:
-- The unnamed lead's notes are exactly the melody's. A named lead plays only the melody's notes, at their
-  written times and lengths.
+- The unnamed lead's notes are exactly the melody's, and if their pan lacks one, the song is refused. A
+  named lead plays only the melody's notes, at their written times and lengths.
 - Every accompanying note belongs to the current chord.
 - Nobody is given a note that their pan lacks, or more than two notes at once.
 - Nobody has to strike faster than they can, even in a roll or at a practice tempo, except the unnamed lead
@@ -143,8 +143,8 @@ These hold for every song, once it has been read:
   close and outranks it, and an accompanying player makes up for it with a late stroke or a tie wherever
   NOTES.md allows one.
 - Before thinning, the unnamed second and cello fill out each chord as well as their pans allow, with the
-  least movement. A named accompanist has the unnamed player's notes, moved onto their own pan.
-- Just the notes that call for a roll get one.
+  least movement. A named accompanist's notes are moved onto their own pan as NOTES.md says.
+- A note is rolled just if it lasts two beats or more, and its player can make 5 strokes a second.
 - A practice tempo changes no part or page. It's refused as too fast just when an accompanying or named
   player couldn't keep up.
 - The lists behind the printing have just what they should: each bar's notes and stops, a page's notes, the
@@ -161,8 +161,8 @@ These hold for every song, once it has been read:
 - So is the sound: its tuning and fading, the clicks, the mix and the limit on its length. That no sample
   clips is checked on every run.
 - The tests also check that each file has the right contents, that none replaces the song, and that two
-  runs take turns. They check that a named player changes nobody else's files, and that a run's time grows
-  in step with the number of players.
+  runs take turns. They check that a named player changes nobody else's files, that the song's own tempo
+  as a practice tempo changes no file, and that a run's time grows in step with the number of players.
 
 ## Changing the program
 Run `stet test --scripts` for the tests, and `stet prove` for the proofs. NOTES.md has the finer rules.
